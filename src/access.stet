@@ -1,0 +1,33 @@
+// Who is calling. Everyone works in one warehouse and sees all of its data, so the only distinction
+// is between loaders and supervisors.
+import settings
+import server/auth
+import server/config
+import server/http
+
+pub const loader_role = 0
+pub const supervisor_role = 1
+
+// The caller of a route that's only for supervisors. main makes theirs the staff role.
+pub type Supervisor = http.Staff<Text>
+
+pub type Roster { loaders: config.Tokens, supervisors: config.Tokens }
+
+// The history knows people only by name, so a name or a token that's in both lists is refused.
+pub fn Roster.from_settings() -> Roster {
+  loaders = config.tokens_from_env("LOADER_TOKENS")
+  supervisors = config.tokens_from_env("SUPERVISOR_TOKENS")
+  if loaders.overlaps(supervisors) or loaders.names().any(name => supervisors.has(name)) {
+    fail settings.invalid("LOADER_TOKENS", "shares a name or a token with SUPERVISOR_TOKENS")
+  }
+
+  Roster { loaders, supervisors }
+}
+
+pub fn Roster.sign_in(self, request: http.SignInRequest) -> auth.SignIn<Text> {
+  if auth.verify_token(request.bearer(), @supervisors) is some(proof) {
+    return auth.by_proof(proof, supervisor_role)
+  }
+
+  auth.by_proof(auth.verify_token(request.bearer(), @loaders), loader_role)
+}

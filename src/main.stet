@@ -1,0 +1,48 @@
+// A service that checks how pallets are stacked, and seals the plans that pass.
+//
+// What must never happen, and what stops it:
+// - A saved revision is rewritten. `State.rules` refuses that, whichever route tries.
+
+import cores
+import settings
+import system
+import server/config
+import server/http
+import server/saved_state
+import server/saved_state_disk
+import ./access { Roster }
+import ./plan_routes
+import ./state { database }
+
+fn add_routes(edit router: http.Router<Text>) {
+  plan_routes.add_routes(edit router)
+  router.health("/healthz", () => true)
+}
+
+fn main() {
+  system.private_file_modes()  // so that this machine's other users can't read what it saves
+  host = settings.host("HOST") else "127.0.0.1"
+  port = settings.port("PORT") else 8080
+  roster = Roster.from_settings()
+  http_config = http.Config {
+    max_body: 2_000_000,  // The largest plan fits, even with indentation and escaped ids.
+    staff_role: access.supervisor_role,
+    logged_params: ["id"],
+  }
+
+  // Check the settings first, since opening the data may upgrade it, and that can't be undone.
+  http_config.validate(host)
+  with saved_state.Store = saved_state_disk.open(database) {
+    cores.each(config.core_count(port), _ => {
+      http.serve(
+        host,
+        port,
+        http_config,
+        request => roster.sign_in(request),
+        http.coded_errors,
+        add_routes,
+        store: database.upkeep(),
+      )
+    })
+  }
+}

@@ -1,0 +1,23 @@
+// The stored data, and the rules that every change to it has to pass. Each change is synced to disk
+// before its response is sent.
+import server/saved_state { Tx }
+import server/store
+import ./stack { Stack }
+
+pub type State {
+  // Every revision of every plan, by the plan's id and the revision's number. It only grows, so
+  // it's kept on disk.
+  pub stacks: store.Table<(Text, Int), Stack, store.OnDisk> = store.Table(),
+}
+
+pub State is store.Tables
+
+pub const database = saved_state.Database<State>.new()
+
+pub State is saved_state.Stored {
+  fn rules(before: State, after: State, edit tx: Tx) {
+    State { stacks } = after  // A new table won't compile until it's listed here.
+
+    tx.guard_rule("a saved revision never changes", stacks.all_old_rows(before.stacks, _ => false))
+  }
+}

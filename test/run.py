@@ -1,0 +1,64 @@
+#!/usr/bin/env python3
+"""Tries the built server, for what a simulation can't show: real sockets, files and sizes.
+
+It's run in an empty folder, with the program's path in PROGRAM, a free port in PORT, and its
+address in URL.
+"""
+import contextlib
+import http.client
+import json
+import os
+import subprocess
+
+LOADER, SUPERVISOR = "lee-0123456789abcdef", "sue-0123456789abcdef"
+SETTINGS = {**os.environ, "LOADER_TOKENS": f"lee:{LOADER}", "SUPERVISOR_TOKENS": f"sue:{SUPERVISOR}"}
+
+
+@contextlib.contextmanager
+def server():
+    """Runs the server for the length of a block, and then kills it without warning."""
+    with subprocess.Popen([os.environ["PROGRAM"]], env=SETTINGS, stdout=subprocess.PIPE) as process:
+        try:
+            assert process.stdout.readline(), "the server didn't start"
+            yield process
+        finally:
+            process.kill()
+
+
+def call(method, path, status, body=None, token=LOADER):
+    connection = http.client.HTTPConnection("127.0.0.1", int(os.environ["PORT"]), timeout=60)
+    headers = {"Authorization": f"Bearer {token}", "Content-Type": "application/json"}
+    connection.request(method, path, None if body is None else json.dumps(body, indent=2), headers)
+    reply = connection.getresponse()
+    text = reply.read()
+    connection.close()
+    assert reply.status == status, (method, path, reply.status, text[:300])
+    return json.loads(text)
+
+
+def box(number, x=0, y=0, length=10_000, width=10_000):
+    """The heaviest and highest box, with the longest id."""
+    return {
+        "id": f"{number:04}" + "\N{PACKAGE}" * 60,
+        "x_mm": x, "y_mm": y, "length_mm": length, "width_mm": width, "height_mm": 10_000,
+        "weight_g": 10_000_000, "max_load_g": 1_000_000_000,
+    }
+
+
+def stack(layers):
+    pallet = {"length_mm": 10_000, "width_mm": 10_000}
+    return {"reference": "largest", "pallet": pallet, "layers": [{"boxes": it} for it in layers]}
+
+
+tower = stack([[box(i)] for i in range(1000)])
+
+for shared in [f"sue:{LOADER}", f"lee:{SUPERVISOR}"]:
+    settings = {**SETTINGS, "LOADER_TOKENS": shared}
+    refused = subprocess.run([os.environ["PROGRAM"]], env=settings, capture_output=True, timeout=30)
+    assert refused.returncode == 2 and b"shares a name or a token" in refused.stderr, refused
+
+with server() as process:
+    call("POST", "/plans", 201, tower)
+    call("POST", "/plans", 400, stack([[box(i)] for i in range(1001)]))
+    process.terminate()
+    assert process.wait(15) == 0, "the server didn't stop cleanly"
