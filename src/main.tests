@@ -1,9 +1,11 @@
 // These tests run the real server on a simulated network, disk and clock.
 import json
+import tasks
 import server/access_test { Customer }
 import server/request_search
 import server/scenarios { TestClient, anonymous, as_user }
 import ./samples { box, sound_stack, stack_of }
+import ./stack { Stack }
 
 const tokens: List<Text> = [
   "LOADER_TOKENS=lee:lee-0123456789abcdef,liz:liz-0123456789abcdef",
@@ -15,6 +17,11 @@ fn with_server(scene: fn()) { scenarios.run(main, settings: tokens, scene) }
 // Lee and Liz are loaders, and Sue is a supervisor.
 fn person(name: Str) -> TestClient {
   as_user(name).with_header("authorization", "Bearer {name}-0123456789abcdef")
+}
+
+// Lee adds a plan, and this returns its path.
+fn add_plan(stack: Stack) -> Text {
+  "/plans/{person("lee").post("/plans", json.encode(stack)).text_at("id")}"
 }
 
 test "loaders and supervisors can add a plan, and strangers can't" with scenarios {
@@ -44,6 +51,45 @@ test "a plan that makes no sense is refused, and the reply says where" with scen
       reply = person("lee").post("/plans", body)
       expect reply.status() == 400 and reply.text_at("field") == field
     }
+  })
+}
+
+test "a colleague can revise a plan, and its earlier revisions are kept" with scenarios {
+  with_server(() => {
+    (liz, plan) = (person("liz"), add_plan(sound_stack()))
+    revised = json.encode(Stack { ..stack_of([[box("c", 0, 100)]]), reference: "order 18" })
+    expect liz.put(plan, revised).int_at("revision") == 2
+    expect liz.get(plan).json_at("stack") == revised
+    expect liz.get("/plans").text_at("items.0.reference") == "order 18"
+    expect liz.get("{plan}/revisions/1").body == json.encode(sound_stack())
+    expect liz.get("{plan}/revisions/3").status() == 404
+    expect liz.get("/plans/unknown").status() == 404
+    expect liz.put("/plans/unknown", revised).status() == 404
+    expect liz.put("{plan}?revision=", revised).status() == 400
+  })
+}
+
+test "of two loaders who revise the same revision at once, one is told" with scenarios {
+  with_server(() => {
+    plan = add_plan(sound_stack())
+    loaders = [person("lee"), person("liz")]
+    statuses = simulate(only: [], () => tasks.map_index(2, i => {
+      loaders[i].put("{plan}?revision=1", json.encode(sound_stack())).status()
+    }))
+
+    expect statuses.sorted() == [200, 409]
+    expect loaders[0].get(plan).int_at("revision") == 2
+  })
+}
+
+test "plans are listed newest first, a page at a time" with scenarios {
+  with_server(() => {
+    for name in ["a", "b", "c"] { _ = add_plan(Stack { ..sound_stack(), reference: name }) }
+    first = person("liz").get("/plans?limit=2")
+    expect first.text_at("items.0.reference") == "c" and first.text_at("items.1.reference") == "b"
+
+    second = person("liz").get("/plans?limit=2&from={first.text_at("next")}")
+    expect second.text_at("items.0.reference") == "a" and second.json_at("next") == "null"
   })
 }
 

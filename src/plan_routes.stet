@@ -1,18 +1,68 @@
 // The routes for stacking plans.
+import error
 import json { Json }
 import server/http { Created, Reply, Request, Response, SignedIn }
 import server/verbs { Verbs }
+import ./paging { Page, PageSize }
+import ./plans
 import ./stack { Stack }
-import ./state { database }
+import ./state { database, Plan, State }
 
-pub fn add_routes(edit router: http.Router<Text>) { router.write("POST /plans", create) }
+pub fn add_routes(edit router: http.Router<Text>) {
+  // allow(mass-assignment): a Stack is only what the loader describes.
+  router.write("POST /plans", create)
 
-data PlanView is Json { id: Text, revision: Int }
+  // allow(mass-assignment): as above.
+  router.write("PUT /plans/:id", revise)
+  router.read("GET /plans", list)
+  router.read("GET /plans/:id", show)
+  router.read("GET /plans/:id/revisions/:revision", show_revision)
+}
+
+data PlanView is Json { id: Text, reference: Text, revision: Int, stack: Stack? = none }
+
+fn view(id: Str, plan: Plan) -> PlanView {
+  PlanView { id, reference: plan.reference, revision: plan.revision }
+}
+
+fn view_of(state: State, id: Str) -> PlanView { view(id, plans.find(state, id)) }
 
 fn create(caller: SignedIn<Text>, request: Request, stack: Stack) -> Response {
   database.write(request, caller, (state, tx) => {
-    id = tx.new_id()
-    state.stacks.insert((id, 1), stack)
-    Created(PlanView { id, revision: 1 }).respond()
+    id = plans.create(edit state, edit tx, stack)
+    Created(view_of(state, id)).respond()
   })
+}
+
+// An empty `?revision=` is refused, since a client that sends it meant to have the check.
+data Seen { revision: Int? }
+Seen is http.Query { null_is_none = false }
+
+fn revise(caller: SignedIn<Text>, request: Request, id: Str, seen: Seen, stack: Stack) -> Response {
+  database.write(request, caller, (state, _) => {
+    plans.revise(edit state, id, seen.revision, stack)
+    http.json_of(200, view_of(state, id))
+  })
+}
+
+data Search is http.Query { from: Text = "", limit: PageSize = 50 }
+
+// The newest plan comes first.
+fn list(_: SignedIn<Text>, request: Request, search: Search) -> Page<PlanView> {
+  database.read(request, state => {
+    page =
+      state.plans.all().reversed().page(search.from, search.limit, (id, plan) => view(id, plan))
+    Page { items: page.items, next: page.next }
+  })
+}
+
+fn show(_: SignedIn<Text>, request: Request, id: Str) -> PlanView {
+  database.read(request, state => {
+    plan = plans.find(state, id)
+    PlanView { ..view(id, plan), stack: plans.current_stack(state, id, plan) }
+  })
+}
+
+fn show_revision(_: SignedIn<Text>, request: Request, id: Str, revision: Int) -> Stack {
+  database.read(request, state => error.found(state.stacks.get((id, revision))))
 }

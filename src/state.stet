@@ -2,9 +2,14 @@
 // before its response is sent.
 import server/saved_state { Tx }
 import server/store
-import ./stack { Stack }
+import ./stack { Label, Stack }
+
+// `revision` is the one in force. Its reference is repeated here, so that a list reads no stacks.
+pub data Plan { reference: Label, revision: Int }
 
 pub type State {
+  pub plans: store.Table<Text, Plan> = store.Table(),
+
   // Every revision of every plan, by the plan's id and the revision's number. It only grows, so
   // it's kept on disk.
   pub stacks: store.Table<(Text, Int), Stack, store.OnDisk> = store.Table(),
@@ -16,8 +21,14 @@ pub const database = saved_state.Database<State>.new()
 
 pub State is saved_state.Stored {
   fn rules(before: State, after: State, edit tx: Tx) {
-    State { stacks } = after  // A new table won't compile until it's listed here.
+    State { plans, stacks } = after  // A new table won't compile until it's listed here.
 
     tx.guard_rule("a saved revision never changes", stacks.all_old_rows(before.stacks, _ => false))
+
+    has_stack = plans.all_changes(before.plans, (id, _, changed) => {
+      changed is some(plan) and stacks.has((id, plan.revision))
+    })
+
+    tx.guard_rule("a plan is never removed, and its revision is saved", has_stack)
   }
 }

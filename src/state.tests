@@ -11,12 +11,28 @@ fn broken_rule(before: State, role: Int, make_edit: fn(edit State)) -> Text {
   if tx.broken_rule is some(failure) { "{failure.text()}" } else { "" }
 }
 
+// A State with one open plan, "p".
+fn with_plan(stack: Stack) -> State {
+  var state = State {}
+  state.plans.insert("p", Plan { reference: stack.reference, revision: 1 })
+  state.stacks.insert(("p", 1), stack)
+  state
+}
+
 test "a saved revision never changes" {
-  var before = State {}
-  before.stacks.insert(("p", 1), sound_stack())
+  before = with_plan(sound_stack())
   other = stack_of([[box("c", 0, 100)]])
   rule = "a saved revision never changes"
   expect broken_rule(before, supervisor_role, state => state.stacks.put(("p", 1), other)) == rule
   expect broken_rule(before, supervisor_role, state => state.stacks.remove(("p", 1))) == rule
   expect broken_rule(before, supervisor_role, state => state.stacks.put(("p", 2), other)) == ""
+}
+
+test "a plan is never removed, and its revision is saved" {
+  before = with_plan(sound_stack())
+  rule = "a plan is never removed, and its revision is saved"
+  expect broken_rule(before, supervisor_role, state => state.plans.remove("p")) == rule
+  expect broken_rule(before, supervisor_role, state => {
+    _ = state.plans.update("p", plan => { plan.revision = 2 })
+  }) == rule
 }

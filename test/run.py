@@ -58,7 +58,12 @@ for shared in [f"sue:{LOADER}", f"lee:{SUPERVISOR}"]:
     assert refused.returncode == 2 and b"shares a name or a token" in refused.stderr, refused
 
 with server() as process:
-    call("POST", "/plans", 201, tower)
     call("POST", "/plans", 400, stack([[box(i)] for i in range(1001)]))
+    plan = "/plans/" + call("POST", "/plans", 201, tower)["id"]
+    call("PUT", plan, 200, tower)
+
+with server() as process:
+    assert call("GET", plan, 200)["stack"] == tower
+    assert call("GET", plan + "/revisions/1", 200) == tower
     process.terminate()
     assert process.wait(15) == 0, "the server didn't stop cleanly"

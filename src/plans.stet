@@ -1,0 +1,36 @@
+// What can be done to a plan. Each of these runs inside one change to the store, and a refusal
+// fails with the error to send.
+import error
+import server/saved_state { Tx }
+import ./stack { Stack }
+import ./state { Plan, State }
+
+pub fn find(state: State, id: Str) -> Plan { error.found(state.plans.get(id)) }
+
+pub fn current_stack(state: State, id: Str, plan: Plan) -> Stack {
+  state.stacks.get((id, plan.revision)) else panic("a plan's revision isn't saved")
+}
+
+// Returns the new plan's id.
+pub fn create(edit state: State, edit tx: Tx, stack: Stack) -> Text {
+  id = tx.new_id()
+  state.plans.insert(id, Plan { reference: stack.reference, revision: 1 })
+  state.stacks.insert((id, 1), stack)
+  id
+}
+
+pub fn revise(edit state: State, id: Str, seen_revision: Int?, stack: Stack) {
+  revision = find_to_change(state, id, seen_revision).revision + 1
+  state.plans.put(id, Plan { reference: stack.reference, revision })
+  state.stacks.insert((id, revision), stack)
+}
+
+// A caller may say which revision they saw, so as not to act on a colleague's later one.
+fn find_to_change(state: State, id: Str, seen_revision: Int?) -> Plan {
+  plan = find(state, id)
+  if seen_revision is some(seen) and seen != plan.revision {
+    fail error.conflict("that isn't the plan's current revision", code: "stale_revision")
+  }
+
+  plan
+}
