@@ -1,6 +1,7 @@
 // A service that checks how pallets are stacked, and seals the plans that pass.
 //
 // What must never happen, and what stops it:
+// - A loader sets the limits. `State.rules` refuses that, whichever route tries.
 // - A saved revision is rewritten. `State.rules` refuses that, whichever route tries.
 
 import cores
@@ -11,10 +12,12 @@ import server/http
 import server/saved_state
 import server/saved_state_disk
 import ./access { Roster }
+import ./limit_routes
 import ./plan_routes
 import ./state { database }
 
 fn add_routes(edit router: http.Router<Text>) {
+  limit_routes.add_routes(edit router)
   plan_routes.add_routes(edit router)
   router.health("/healthz", () => true)
 }

@@ -24,6 +24,10 @@ fn add_plan(stack: Stack) -> Text {
   "/plans/{person("lee").post("/plans", json.encode(stack)).text_at("id")}"
 }
 
+fn limits_json(percent: Int, overhang: Int) -> Text {
+  json.object().put("min_support_percent", percent).put("max_overhang_mm", overhang).finish()
+}
+
 test "loaders and supervisors can add a plan, and strangers can't" with scenarios {
   with_server(() => {
     body = json.encode(sound_stack())
@@ -93,11 +97,30 @@ test "plans are listed newest first, a page at a time" with scenarios {
   })
 }
 
+test "the limits start strict, and only a supervisor can set them" with scenarios {
+  with_server(() => {
+    (lee, sue) = (person("lee"), person("sue"))
+    expect lee.put("/limits", limits_json(70, 25)).status() == 403
+    expect sue.put("/limits", limits_json(each(0, 101), 25)).status() == 400
+    expect sue.put("/limits", limits_json(70, -1)).status() == 400
+    expect sue.put("/limits", `{"min_support_percent":70}`).status() == 400
+    expect lee.get("/limits").body == limits_json(100, 0)
+
+    expect sue.put("/limits", limits_json(70, 25)).status() == 200
+    expect lee.get("/limits").body == limits_json(70, 25)
+
+    changes = lee.get("/limits/history")
+    expect changes.int_at("items.size") == 1 and changes.text_at("items.0.by") == "sue"
+    expect changes.json_at("items.0.limits") == limits_json(70, 25)
+  })
+}
+
 // The access test and the request search find each route by themselves.
 fn set_up_warehouse(name: Str) -> Customer {
   (sue, lee) = (person("sue"), person("lee"))
   _ = lee.post("/plans", json.encode(stack_of([[box("box of {name}", 0, 400)]])))
-  Customer { people: [sue, lee] }
+  _ = sue.put("/limits", limits_json(70, 25))
+  Customer { people: [sue, lee], refused: [(lee, "PUT /limits")] }
 }
 
 test "each route refuses those who may not use it" with scenarios {

@@ -1,7 +1,9 @@
 // Lists are sent a page at a time. To get the following page, a client passes `next` as `?from=`.
 import json { Json }
+import server/http
 
 pub type PageSize = Int where 1 <= it <= 200
+pub data Wanted is http.Query { from: Text = "", limit: PageSize = 50 }
 
 pub data Page<T> { items: List<T>, next: Text? }
 pub Page<T: Json> is Json { writes_null = true }

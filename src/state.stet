@@ -2,12 +2,18 @@
 // before its response is sent.
 import server/saved_state { Tx }
 import server/store
+import ./access { supervisor_role }
+import ./limits { Limits, strictest }
 import ./stack { Label, Stack }
 
 // `revision` is the one in force. Its reference is repeated here, so that a list reads no stacks.
 pub data Plan { reference: Label, revision: Int }
 
+pub data LimitChange { at: Moment, by: Text, limits: Limits }
+
 pub type State {
+  pub limits: Limits = strictest,
+  pub limit_changes: store.Table<Int, LimitChange> = store.Table(),  // numbered from 0
   pub plans: store.Table<Text, Plan> = store.Table(),
 
   // Every revision of every plan, by the plan's id and the revision's number. It only grows, so
@@ -21,7 +27,18 @@ pub const database = saved_state.Database<State>.new()
 
 pub State is saved_state.Stored {
   fn rules(before: State, after: State, edit tx: Tx) {
-    State { plans, stacks } = after  // A new table won't compile until it's listed here.
+    // A new table won't compile until it's listed here.
+    State { limits, limit_changes, plans, stacks } = after
+    is_supervisor = tx.role >= supervisor_role
+
+    has_same_limits = limits == before.limits
+    tx.guard_rule("only a supervisor sets the limits", has_same_limits or is_supervisor)
+
+    are_limits_recorded = limit_changes.all_old_rows(before.limit_changes, _ => false)
+      and (has_same_limits
+        or limit_changes.get(before.limit_changes.size())
+          == some(LimitChange { at: tx.now, by: tx.user_id, limits }))
+    tx.guard_rule("each change to the limits is recorded for good", are_limits_recorded)
 
     tx.guard_rule("a saved revision never changes", stacks.all_old_rows(before.stacks, _ => false))
 

@@ -1,6 +1,6 @@
 // These tests break each rule in `State.rules` on purpose. The routes never do, so nothing else
 // would notice if a rule were weakened or removed.
-import ./access { supervisor_role }
+import ./access { loader_role }
 import ./samples { box, sound_stack, stack_of }
 
 // Returns the name of the rule that refuses this edit, or "" if none does.
@@ -35,4 +35,27 @@ test "a plan is never removed, and its revision is saved" {
   expect broken_rule(before, supervisor_role, state => {
     _ = state.plans.update("p", plan => { plan.revision = 2 })
   }) == rule
+}
+
+const relaxed = Limits { min_support_percent: 50, max_overhang_mm: 20 }
+
+fn relax_limits(edit state: State, by: Str) {
+  state.limits = relaxed
+  state.limit_changes.put(0, LimitChange { at: Moment.epoch(), by, limits: relaxed })
+}
+
+test "only a supervisor sets the limits" {
+  rule = "only a supervisor sets the limits"
+  expect broken_rule(State {}, loader_role, state => relax_limits(edit state, "ann")) == rule
+  expect broken_rule(State {}, supervisor_role, state => relax_limits(edit state, "ann")) == ""
+}
+
+test "each change to the limits is recorded for good" {
+  rule = "each change to the limits is recorded for good"
+  expect broken_rule(State {}, supervisor_role, state => { state.limits = relaxed }) == rule
+  expect broken_rule(State {}, supervisor_role, state => relax_limits(edit state, "bo")) == rule
+
+  var before = State {}
+  relax_limits(edit before, "ann")
+  expect broken_rule(before, supervisor_role, state => state.limit_changes.remove(0)) == rule
 }
