@@ -1,0 +1,90 @@
+// Where each box comes to rest, and what it touches.
+//
+// Boxes are rigid and may be of any height. Each one is lowered until it meets the highest box
+// beneath it from an earlier layer, and it touches only the boxes whose tops are at that height.
+import ./stack { Carton, Length, Pallet, Position, Stack }
+
+// In square millimetres.
+pub type Area = Int where 0 <= it <= 100_000_000
+
+// Layers are numbered from 1, and `bottom` is the height above the deck.
+pub data Placed { box: Carton, layer: Int, bottom: Int }
+
+pub fn Placed.top(self) -> Int { @bottom + @box.height_mm }
+
+pub fn base_area(box: Carton) -> Area { box.length_mm * box.width_mm }
+
+// Returns how much of two stretches of a line coincide.
+fn shared_length(
+  start: Position,
+  length: Length,
+  other_start: Position,
+  other_length: Length,
+) -> Int {
+  max(min(start + length, other_start + other_length) - max(start, other_start), 0)
+}
+
+// Returns the area that two boxes share when they're seen from above.
+pub fn shared_area(a: Carton, b: Carton) -> Area {
+  shared_length(a.x_mm, a.length_mm, b.x_mm, b.length_mm)
+    * shared_length(a.y_mm, a.width_mm, b.y_mm, b.width_mm)
+}
+
+fn area_over_deck(box: Carton, pallet: Pallet) -> Area {
+  shared_length(box.x_mm, box.length_mm, 0, pallet.length_mm)
+    * shared_length(box.y_mm, box.width_mm, 0, pallet.width_mm)
+}
+
+// Returns how far the box reaches past the pallet, on the side where that's furthest.
+pub fn overhang(box: Carton, pallet: Pallet) -> Int {
+  along = max(-box.x_mm, box.x_mm + box.length_mm - pallet.length_mm)
+  across = max(-box.y_mm, box.y_mm + box.width_mm - pallet.width_mm)
+  max(max(along, across), 0)
+}
+
+// Returns the boxes in the order that they're listed, so each comes after all those that it rests
+// on.
+pub fn place(stack: Stack) -> List<Placed> {
+  var placed = List<Placed>()
+  for index, layer in stack.layers {
+    for box in layer.boxes {
+      placed.push(Placed { box, layer: index + 1, bottom: resting_height(placed, box, index + 1) })
+    }
+  }
+
+  placed
+}
+
+fn resting_height(placed: [Placed], box: Carton, layer: Int) -> Int {
+  var height = 0
+  for lower in placed {
+    if lower.layer < layer and shared_area(box, lower.box) > 0 { height = max(height, lower.top()) }
+  }
+
+  height
+}
+
+// Returns the area by which the box at `at` rests on each box before it.
+pub fn contact_areas(boxes: [Placed], at: Int) -> List<Area> {
+  upper = boxes[at]
+  boxes[..at].map(lower => contact_area(upper, lower))
+}
+
+fn contact_area(upper: Placed, lower: Placed) -> Area {
+  if lower.layer < upper.layer and lower.top() == upper.bottom {
+    shared_area(upper.box, lower.box)
+  } else {
+    0
+  }
+}
+
+// Only the first layer stands on the deck. A later box with no box beneath it has no support, since
+// the plan then has it in mid-air.
+pub fn supported_area(boxes: [Placed], at: Int, pallet: Pallet) -> Int {
+  if boxes[at].layer == 1 { return area_over_deck(boxes[at].box, pallet) }
+  contact_areas(boxes, at).sum(area => area)
+}
+
+pub fn collide(a: Placed, b: Placed) -> Bool {
+  a.layer == b.layer and shared_area(a.box, b.box) > 0
+}

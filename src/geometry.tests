@@ -1,0 +1,39 @@
+import ./samples { box, stack_of }
+
+const pallet = Pallet { length_mm: 1200, width_mm: 800 }
+
+fn support(boxes: [Placed], at: Int) -> Int { supported_area(boxes, at, pallet) }
+
+test "boxes that only meet at an edge or a corner share no area" {
+  expect shared_area(box("a", 0, 100), box("b", 100, 100)) == 0
+  expect shared_area(box("a", 0, 100), Carton { ..box("b", 200, 100), y_mm: 200 }) == 0
+  expect shared_area(box("a", 0, 100), Carton { ..box("b", 99, 100), y_mm: -98 }) == 2
+}
+
+test "overhang is measured on all four sides" {
+  expect overhang(Carton { ..box("a", 1100, 100), y_mm: 700 }, pallet) == 0
+  expect overhang(box("a", -5, 100), pallet) == 5
+  expect overhang(box("a", 1106, 100), pallet) == 6
+  expect overhang(Carton { ..box("a", -5, 100), y_mm: -7 }, pallet) == 7
+  expect overhang(Carton { ..box("a", 0, 100), y_mm: 708 }, pallet) == 8
+}
+
+test "a box across a tall box and a short one rests only on the tall one" {
+  short = Carton { ..box("short", 100, 100), height_mm: 99 }
+  boxes = place(stack_of([[box("tall", 0, 100), short], [box("top", 0, 200)]]))
+  expect boxes[2].bottom == 100 and contact_areas(boxes, 2) == [10_000, 0]
+}
+
+test "a box can bridge two columns of the same height with different numbers of boxes" {
+  tall = Carton { ..box("tall", 0, 100), height_mm: 200 }
+  boxes =
+    place(stack_of([[tall, box("low", 100, 100)], [box("mid", 100, 100)], [box("top", 0, 200)]]))
+  expect boxes.map(placed => placed.bottom) == [0, 0, 100, 200]
+  expect contact_areas(boxes, 3) == [10_000, 0, 10_000] and support(boxes, 3) == 20_000
+}
+
+test "the deck supports only the first layer, and only the part that's over it" {
+  boxes =
+    place(stack_of([[box("a", -30, 100), box("off", 1200, 100)], [box("floating", 500, 100)]]))
+  expect support(boxes, 0) == 7_000 and support(boxes, 1) == 0 and support(boxes, 2) == 0
+}
