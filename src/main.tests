@@ -4,7 +4,7 @@ import tasks
 import server/access_test { Customer }
 import server/request_search
 import server/scenarios { TestClient, anonymous, as_user }
-import ./samples { box, sound_stack, stack_of }
+import ./samples { box, sound_stack, stack_of, staggered_stack }
 import ./stack { Stack }
 
 const tokens: List<Text> = [
@@ -112,6 +112,20 @@ test "the limits start strict, and only a supervisor can set them" with scenario
     changes = lee.get("/limits/history")
     expect changes.int_at("items.size") == 1 and changes.text_at("items.0.by") == "sue"
     expect changes.json_at("items.0.limits") == limits_json(70, 25)
+  })
+}
+
+test "a check names the boxes at fault under the limits in force" with scenarios {
+  with_server(() => {
+    (lee, plan) = (person("lee"), add_plan(staggered_stack()))
+    report = lee.get("{plan}/check")
+    expect report.json_at("passes") == "false" and report.int_at("boxes.size") == 2
+    expect report.int_at("at_fault.size") == 1 and report.text_at("at_fault.0.id") == "b"
+    expect report.json_at("at_fault.0.faults") == `["support"]`
+    expect report.int_at("at_fault.0.support_percent") == 75
+
+    _ = person("sue").put("/limits", limits_json(75, 0))
+    expect lee.get("{plan}/check").json_at("passes") == "true"
   })
 }
 

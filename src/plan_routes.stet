@@ -3,6 +3,8 @@ import error
 import json { Json }
 import server/http { Created, Reply, Request, Response, SignedIn }
 import server/verbs { Verbs }
+import ./inspection { Finding }
+import ./limits { Limits }
 import ./paging { Page, PageSize }
 import ./plans
 import ./stack { Stack }
@@ -17,6 +19,7 @@ pub fn add_routes(edit router: http.Router<Text>) {
   router.read("GET /plans", list)
   router.read("GET /plans/:id", show)
   router.read("GET /plans/:id/revisions/:revision", show_revision)
+  router.read("GET /plans/:id/check", check_plan)
 }
 
 data PlanView is Json { id: Text, reference: Text, revision: Int, stack: Stack? = none }
@@ -65,4 +68,27 @@ fn show(_: SignedIn<Text>, request: Request, id: Str) -> PlanView {
 
 fn show_revision(_: SignedIn<Text>, request: Request, id: Str, revision: Int) -> Stack {
   database.read(request, state => error.found(state.stacks.get((id, revision))))
+}
+
+data Report is Json {
+  revision: Int,
+  passes: Bool,
+  limits: Limits,
+  at_fault: List<Finding>,
+  boxes: List<Finding>,
+}
+
+// Checks the plan against today's limits, and changes nothing.
+fn check_plan(_: SignedIn<Text>, request: Request, id: Str) -> Report {
+  database.read(request, state => {
+    plan = plans.find(state, id)
+    findings = inspection.inspect(plans.current_stack(state, id, plan), state.limits)
+    Report {
+      revision: plan.revision,
+      passes: inspection.passes(findings),
+      limits: state.limits,
+      at_fault: inspection.at_fault(findings),
+      boxes: findings,
+    }
+  })
 }

@@ -26,3 +26,6 @@ pub fn stack_of(layers: [List<Carton>]) -> Stack {
 
 // This passes under any limits.
 pub fn sound_stack() -> Stack { stack_of([[box("a", 0, 400)], [box("b", 0, 400)]]) }
+
+// Box b has 75% of its base on box a.
+pub fn staggered_stack() -> Stack { stack_of([[box("a", 0, 400)], [box("b", 100, 400)]]) }
