@@ -1,5 +1,5 @@
 import ./samples { box, sound_stack, stack_of }
-import ./stack { Carton }
+import ./stack { Capacity, Carton }
 
 const usual = Limits { min_support_percent: 70, max_overhang_mm: 20 }
 
@@ -40,4 +40,22 @@ test "boxes that overlap are both named, so they can't pass for twice the suppor
 test "a box is named for each of its faults" {
   expect faults_in([[box("a", -300, 400)], [box("b", 500, 100)]])
     == "a:support a:overhang b:support"
+}
+
+fn bearing(max_load_g: Capacity, carton: Carton) -> Carton { Carton { ..carton, max_load_g } }
+
+test "a load at a box's limit passes, and a gram more doesn't" {
+  (b, c) = (box("b", 0, 100), bearing(0, box("c", 0, 100)))
+  expect faults_in([[bearing(20_000, box("a", 0, 100))], [b], [c]]) == ""
+  expect faults_in([[bearing(19_999, box("a", 0, 100))], [b], [c]]) == "a:crush"
+}
+
+test "a third of a gram too much is still too much" {
+  base: List<Carton> = [bearing(3_333, box("a", 0, 100)), bearing(6_667, box("b", 100, 200))]
+  expect faults_in([base, [box("c", 0, 300)]]) == "a:crush"
+}
+
+test "in a brick pattern, a third and two thirds make exactly one box's weight" {
+  base = List.filled_by(3, i => bearing(10_000, box("low {i}", i * 300, 300)))
+  expect faults_in([base, [box("a", 100, 300), box("b", 400, 300)]]) == ""
 }

@@ -52,6 +52,12 @@ def stack(layers):
 
 tower = stack([[box(i)] for i in range(1000)])
 
+# Each of 500 slats lies across 500 others, which is the most contacts that 1000 boxes can have.
+lattice = stack([
+    [box(i, x=20 * i, length=20) for i in range(500)],
+    [box(500 + i, y=20 * i, width=20) for i in range(500)],
+])
+
 for shared in [f"sue:{LOADER}", f"lee:{SUPERVISOR}"]:
     settings = {**SETTINGS, "LOADER_TOKENS": shared}
     refused = subprocess.run([os.environ["PROGRAM"]], env=settings, capture_output=True, timeout=30)
@@ -60,10 +66,16 @@ for shared in [f"sue:{LOADER}", f"lee:{SUPERVISOR}"]:
 with server() as process:
     call("POST", "/plans", 400, stack([[box(i)] for i in range(1001)]))
     plan = "/plans/" + call("POST", "/plans", 201, tower)["id"]
-    call("PUT", plan, 200, tower)
+    report = call("GET", plan + "/check", 200)
+    assert [it["load_g"] for it in report["boxes"]] == [10_000_000 * (999 - i) for i in range(1000)]
+    assert len(report["at_fault"]) == 899
+
+    call("PUT", plan, 200, lattice)
+    report = call("GET", plan + "/check", 200)
+    assert [it["load_g"] for it in report["boxes"]] == [10_000_000] * 500 + [0] * 500
 
 with server() as process:
-    assert call("GET", plan, 200)["stack"] == tower
+    assert call("GET", plan, 200)["stack"] == lattice
     assert call("GET", plan + "/revisions/1", 200) == tower
     process.terminate()
     assert process.wait(15) == 0, "the server didn't stop cleanly"
