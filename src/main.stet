@@ -1,6 +1,7 @@
 // A service that checks how pallets are stacked, and seals the plans that pass.
 //
 // What must never happen, and what stops it:
+// - A pallet that fails its check is sealed, or a sealed plan changes. `State.rules` refuses both.
 // - A loader sets the limits. `State.rules` refuses that, whichever route tries.
 // - A saved revision is rewritten. `State.rules` refuses that, whichever route tries.
 

@@ -129,10 +129,65 @@ test "a check names the boxes at fault under the limits in force" with scenarios
   })
 }
 
+test "a plan is refused until it's mended, and once it's sealed nobody can change it"
+    with scenarios {
+  with_server(() => {
+    (lee, plan) = (person("lee"), add_plan(staggered_stack()))
+    refusal = lee.post("{plan}/seal", "")
+    expect refusal.status() == 422 and refusal.text_at("error") == "unsafe_stack"
+    expect refusal.int_at("at_fault.size") == 1 and refusal.text_at("at_fault.0.id") == "b"
+    expect lee.get(plan).text_at("status") == "open"
+
+    _ = lee.put(plan, json.encode(sound_stack()))
+    expect lee.post("{plan}/seal?revision=1", "").text_at("error") == "stale_revision"
+    sealed = lee.post("{plan}/seal?revision=2", "")
+    expect sealed.text_at("status") == "sealed" and sealed.text_at("seal.by") == "lee"
+
+    for client in [lee, person("sue")] {
+      for reply in [client.put(plan, json.encode(sound_stack())), client.post("{plan}/seal", "")] {
+        expect reply.status() == 409 and reply.text_at("error") == "sealed"
+      }
+    }
+  })
+}
+
+test "stricter limits leave a seal as it was" with scenarios {
+  with_server(() => {
+    (sue, plan) = (person("sue"), add_plan(staggered_stack()))
+    _ = sue.put("/limits", limits_json(75, 0))
+    expect sue.post("{plan}/seal", "").status() == 200
+    _ = sue.put("/limits", limits_json(76, 0))
+    expect sue.get(plan).json_at("seal.limits") == limits_json(75, 0)
+    expect sue.get("{plan}/check").json_at("passes") == "false"
+  })
+}
+
+test "a bad revision can't slip in while a plan is being sealed" with scenarios {
+  with_server(() => {
+    plan = add_plan(sound_stack())
+    (sealing, revising) = simulate(
+      only: [],
+      () => tasks.all(
+        () => person("lee").post("{plan}/seal", "").status(),
+        () => person("liz").put(plan, json.encode(staggered_stack())).status(),
+      ),
+    )
+    saved = person("lee").get(plan)
+    expect (sealing, revising, saved.text_at("status"), saved.int_at("revision")) is (
+      200,
+      409,
+      "sealed",
+      1,
+    ) | (422, 200, "open", 2)
+  })
+}
+
 // The access test and the request search find each route by themselves.
 fn set_up_warehouse(name: Str) -> Customer {
   (sue, lee) = (person("sue"), person("lee"))
-  _ = lee.post("/plans", json.encode(stack_of([[box("box of {name}", 0, 400)]])))
+  sealed = add_plan(stack_of([[box("box of {name}", 0, 400)]]))
+  _ = lee.post("{sealed}/seal", "")
+  _ = lee.put(add_plan(sound_stack()), json.encode(staggered_stack()))
   _ = sue.put("/limits", limits_json(70, 25))
   Customer { people: [sue, lee], refused: [(lee, "PUT /limits")] }
 }

@@ -20,12 +20,29 @@ pub fn add_routes(edit router: http.Router<Text>) {
   router.read("GET /plans/:id", show)
   router.read("GET /plans/:id/revisions/:revision", show_revision)
   router.read("GET /plans/:id/check", check_plan)
+  router.write("POST /plans/:id/seal", seal)
 }
 
-data PlanView is Json { id: Text, reference: Text, revision: Int, stack: Stack? = none }
+type Status = open | sealed
+data SealView is Json { at: Moment, by: Text, limits: Limits }
+
+data PlanView is Json {
+  id: Text,
+  reference: Text,
+  revision: Int,
+  status: Status,
+  seal: SealView?,
+  stack: Stack? = none,
+}
 
 fn view(id: Str, plan: Plan) -> PlanView {
-  PlanView { id, reference: plan.reference, revision: plan.revision }
+  PlanView {
+    id,
+    reference: plan.reference,
+    revision: plan.revision,
+    status: if plan.seal is none { :open } else { :sealed },
+    seal: plan.seal.map(sealed => SealView { at: sealed.at, by: sealed.by, limits: sealed.limits }),
+  }
 }
 
 fn view_of(state: State, id: Str) -> PlanView { view(id, plans.find(state, id)) }
@@ -89,6 +106,23 @@ fn check_plan(_: SignedIn<Text>, request: Request, id: Str) -> Report {
       limits: state.limits,
       at_fault: inspection.at_fault(findings),
       boxes: findings,
+    }
+  })
+}
+
+// This begins as every other error does.
+data Refusal is Json { error: Text, message: Text, limits: Limits, at_fault: List<Finding> }
+
+// A plan that fails gets a 4xx, so that a client that only looks at the status won't ship it.
+fn seal(caller: SignedIn<Text>, request: Request, id: Str, seen: Seen) -> Response {
+  database.write(request, caller, (state, tx) => {
+    match plans.seal(edit state, tx, id, seen.revision) {
+      :sealed => http.json_of(200, view_of(state, id))
+      :refused(at_fault) => {
+        message = "the plan has {at_fault.size.with_noun("box", "boxes")} at fault"
+        refusal = Refusal { error: "unsafe_stack", message, limits: state.limits, at_fault }
+        http.json(422, json.encode(refusal))
+      }
     }
   })
 }

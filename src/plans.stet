@@ -2,8 +2,9 @@
 // fails with the error to send.
 import error
 import server/saved_state { Tx }
+import ./inspection { Finding }
 import ./stack { Stack }
-import ./state { Plan, State }
+import ./state { Plan, Seal, State }
 
 pub fn find(state: State, id: Str) -> Plan { error.found(state.plans.get(id)) }
 
@@ -25,9 +26,26 @@ pub fn revise(edit state: State, id: Str, seen_revision: Int?, stack: Stack) {
   state.stacks.insert((id, revision), stack)
 }
 
+pub type Verdict = sealed | refused(List<Finding>)
+
+// Seals the plan if it passes. Otherwise it stays open, and the verdict has the boxes at fault.
+pub fn seal(edit state: State, tx: Tx, id: Str, seen_revision: Int?) -> Verdict {
+  plan = find_to_change(state, id, seen_revision)
+  findings = inspection.inspect(current_stack(state, id, plan), state.limits)
+  if not inspection.passes(findings) { return :refused(inspection.at_fault(findings)) }
+
+  state.plans.put(id, Plan {
+    ..plan,
+    seal: Seal { at: tx.now, by: tx.user_id, limits: state.limits },
+  })
+
+  :sealed
+}
+
 // A caller may say which revision they saw, so as not to act on a colleague's later one.
 fn find_to_change(state: State, id: Str, seen_revision: Int?) -> Plan {
   plan = find(state, id)
+  if plan.seal is not none { fail error.conflict("the plan is sealed", code: "sealed") }
   if seen_revision is some(seen) and seen != plan.revision {
     fail error.conflict("that isn't the plan's current revision", code: "stale_revision")
   }

@@ -3,11 +3,15 @@
 import server/saved_state { Tx }
 import server/store
 import ./access { supervisor_role }
+import ./inspection
 import ./limits { Limits, strictest }
 import ./stack { Label, Stack }
 
+// `limits` are those that the plan passed under.
+pub data Seal { at: Moment, by: Text, limits: Limits }
+
 // `revision` is the one in force. Its reference is repeated here, so that a list reads no stacks.
-pub data Plan { reference: Label, revision: Int }
+pub data Plan { reference: Label, revision: Int, seal: Seal? = none }
 
 pub data LimitChange { at: Moment, by: Text, limits: Limits }
 
@@ -47,5 +51,18 @@ pub State is saved_state.Stored {
     })
 
     tx.guard_rule("a plan is never removed, and its revision is saved", has_stack)
+
+    seals_are_earned = plans.all_changes(before.plans, (id, _, changed) => {
+      plan = changed else return true
+      seal = plan.seal else return true
+      seal.limits == limits
+        and stacks.get((id, plan.revision)) is some(stack)
+        and inspection.passes(inspection.inspect(stack, limits))
+    })
+
+    tx.guard_rule("a plan is sealed only if it passes under the limits in force", seals_are_earned)
+
+    seals_hold = plans.all_old_rows(before.plans, plan => plan.seal is none)
+    tx.guard_rule("a sealed plan doesn't change", seals_hold)
   }
 }

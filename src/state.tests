@@ -1,7 +1,7 @@
 // These tests break each rule in `State.rules` on purpose. The routes never do, so nothing else
 // would notice if a rule were weakened or removed.
 import ./access { loader_role }
-import ./samples { box, sound_stack, stack_of }
+import ./samples { box, sound_stack, stack_of, staggered_stack }
 
 // Returns the name of the rule that refuses this edit, or "" if none does.
 fn broken_rule(before: State, role: Int, make_edit: fn(edit State)) -> Text {
@@ -58,4 +58,33 @@ test "each change to the limits is recorded for good" {
   var before = State {}
   relax_limits(edit before, "ann")
   expect broken_rule(before, supervisor_role, state => state.limit_changes.remove(0)) == rule
+}
+
+fn seal_under(edit state: State, limits: Limits) {
+  _ = state.plans.update("p", plan => {
+    plan.seal = Seal { at: Moment.epoch(), by: "ann", limits }
+  })
+}
+
+fn with_sealed_plan() -> State {
+  var state = with_plan(sound_stack())
+  seal_under(edit state, strictest)
+  state
+}
+
+test "a plan is sealed only if it passes under the limits in force" {
+  (sound, staggered) = (with_plan(sound_stack()), with_plan(staggered_stack()))
+  rule = "a plan is sealed only if it passes under the limits in force"
+  expect broken_rule(sound, loader_role, state => seal_under(edit state, strictest)) == ""
+  expect broken_rule(sound, loader_role, state => seal_under(edit state, relaxed)) == rule
+  expect broken_rule(staggered, supervisor_role, state => seal_under(edit state, strictest)) == rule
+  expect broken_rule(staggered, supervisor_role, state => seal_under(edit state, relaxed)) == rule
+}
+
+test "a sealed plan doesn't change, even to a stack that passes" {
+  seal = each(none, some(Seal { at: Moment.epoch(), by: "ann", limits: strictest }))
+  expect broken_rule(with_sealed_plan(), supervisor_role, state => {
+    state.stacks.insert(("p", 2), sound_stack())
+    state.plans.put("p", Plan { reference: "order 17", revision: 2, seal })
+  }) == "a sealed plan doesn't change"
 }

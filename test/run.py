@@ -69,13 +69,16 @@ with server() as process:
     report = call("GET", plan + "/check", 200)
     assert [it["load_g"] for it in report["boxes"]] == [10_000_000 * (999 - i) for i in range(1000)]
     assert len(report["at_fault"]) == 899
+    assert call("POST", plan + "/seal", 422)["at_fault"] == report["at_fault"]
 
     call("PUT", plan, 200, lattice)
     report = call("GET", plan + "/check", 200)
     assert [it["load_g"] for it in report["boxes"]] == [10_000_000] * 500 + [0] * 500
+    call("POST", plan + "/seal", 200)
 
 with server() as process:
     assert call("GET", plan, 200)["stack"] == lattice
+    call("PUT", plan, 409, tower)
     assert call("GET", plan + "/revisions/1", 200) == tower
     process.terminate()
     assert process.wait(15) == 0, "the server didn't stop cleanly"
