@@ -3,7 +3,8 @@
 // What must never happen, and what stops it:
 // - A pallet that fails its check is sealed, or a sealed plan changes. `State.rules` refuses both.
 // - A loader sets the limits. `State.rules` refuses that, whichever route tries.
-// - A saved revision is rewritten. `State.rules` refuses that, whichever route tries.
+// - A change goes unrecorded, or the record is rewritten. `State.rules` refuses that, whichever
+//   route tries.
 
 import cores
 import settings
@@ -13,6 +14,7 @@ import server/http
 import server/saved_state
 import server/saved_state_disk
 import ./access { Roster }
+import ./history_routes
 import ./limit_routes
 import ./plan_routes
 import ./state { database }
@@ -20,6 +22,7 @@ import ./state { database }
 fn add_routes(edit router: http.Router<Text>) {
   limit_routes.add_routes(edit router)
   plan_routes.add_routes(edit router)
+  history_routes.add_routes(edit router)
   router.health("/healthz", () => true)
 }
 

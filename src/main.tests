@@ -182,6 +182,43 @@ test "a bad revision can't slip in while a plan is being sealed" with scenarios 
   })
 }
 
+// Describes a plan's history, as in "lee created 1, liz revised 2".
+fn history_of(plan: Str) -> Text {
+  reply = person("lee").get("{plan}/history?limit=200")
+  List
+    .filled_by(reply.int_at("items.size"), i => {
+      ["by", "action", "revision"].map(field => reply.text_at("items.{i}.{field}")).join(" ")
+    })
+    .join(", ")
+}
+
+test "the history has each revision, refusal and seal" with scenarios {
+  with_server(() => {
+    (liz, plan, other) = (person("liz"), add_plan(staggered_stack()), add_plan(sound_stack()))
+    refusal = liz.post("{plan}/seal", "")
+    _ = liz.put(plan, json.encode(sound_stack()))
+    sealed = person("sue").post("{plan}/seal", "")
+    _ = liz.put(plan, json.encode(sound_stack()))
+    expect history_of(plan) == "lee created 1, liz refused 1, liz revised 2, sue sealed 2"
+    expect history_of(other) == "lee created 1"
+
+    events = liz.get("{plan}/history")
+    expect events.json_at("items.1.at_fault") == refusal.json_at("at_fault")
+    expect events.json_at("items.3.limits") == limits_json(100, 0)
+    expect events.text_at("items.3.at") == sealed.text_at("seal.at")
+    expect liz.get("/plans/unknown/history").status() == 404
+  })
+}
+
+test "a refused seal that's repeated under its idempotency key is recorded once" with scenarios {
+  with_server(() => {
+    (lee, plan) = (person("lee").with_header("idempotency-key", "k"), add_plan(staggered_stack()))
+    (first, second) = (lee.post("{plan}/seal", ""), lee.post("{plan}/seal", ""))
+    expect first.status() == 422 and second.status() == 422 and second.body == first.body
+    expect history_of(plan) == "lee created 1, lee refused 1"
+  })
+}
+
 // The access test and the request search find each route by themselves.
 fn set_up_warehouse(name: Str) -> Customer {
   (sue, lee) = (person("sue"), person("lee"))

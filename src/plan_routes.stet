@@ -59,8 +59,8 @@ data Seen { revision: Int? }
 Seen is http.Query { null_is_none = false }
 
 fn revise(caller: SignedIn<Text>, request: Request, id: Str, seen: Seen, stack: Stack) -> Response {
-  database.write(request, caller, (state, _) => {
-    plans.revise(edit state, id, seen.revision, stack)
+  database.write(request, caller, (state, tx) => {
+    plans.revise(edit state, tx, id, seen.revision, stack)
     http.json_of(200, view_of(state, id))
   })
 }
@@ -113,16 +113,23 @@ fn check_plan(_: SignedIn<Text>, request: Request, id: Str) -> Report {
 // This begins as every other error does.
 data Refusal is Json { error: Text, message: Text, limits: Limits, at_fault: List<Finding> }
 
-// A plan that fails gets a 4xx, so that a client that only looks at the status won't ship it.
+// The store discards a change that answers with a 4xx, and the history has to keep a refusal. So
+// inside the change a refusal has this status, which no client sees.
+const saved_refusal = 202
+
+// A plan that fails gets 422, so that a client that only looks at the status won't ship it.
 fn seal(caller: SignedIn<Text>, request: Request, id: Str, seen: Seen) -> Response {
-  database.write(request, caller, (state, tx) => {
+  response = database.write(request, caller, (state, tx) => {
     match plans.seal(edit state, tx, id, seen.revision) {
       :sealed => http.json_of(200, view_of(state, id))
       :refused(at_fault) => {
         message = "the plan has {at_fault.size.with_noun("box", "boxes")} at fault"
         refusal = Refusal { error: "unsafe_stack", message, limits: state.limits, at_fault }
-        http.json(422, json.encode(refusal))
+        http.json_of(saved_refusal, refusal)
       }
     }
   })
+
+  if response.status != saved_refusal { return response }
+  http.json(422, response.bytes()?.utf8() else panic("a refusal has no body"))
 }

@@ -4,7 +4,7 @@ import error
 import server/saved_state { Tx }
 import ./inspection { Finding }
 import ./stack { Stack }
-import ./state { Plan, Seal, State }
+import ./state { Action, Event, Plan, Seal, State }
 
 pub fn find(state: State, id: Str) -> Plan { error.found(state.plans.get(id)) }
 
@@ -17,13 +17,15 @@ pub fn create(edit state: State, edit tx: Tx, stack: Stack) -> Text {
   id = tx.new_id()
   state.plans.insert(id, Plan { reference: stack.reference, revision: 1 })
   state.stacks.insert((id, 1), stack)
+  record(edit state, tx, id, 1, :created)
   id
 }
 
-pub fn revise(edit state: State, id: Str, seen_revision: Int?, stack: Stack) {
+pub fn revise(edit state: State, tx: Tx, id: Str, seen_revision: Int?, stack: Stack) {
   revision = find_to_change(state, id, seen_revision).revision + 1
   state.plans.put(id, Plan { reference: stack.reference, revision })
   state.stacks.insert((id, revision), stack)
+  record(edit state, tx, id, revision, :revised)
 }
 
 pub type Verdict = sealed | refused(List<Finding>)
@@ -32,13 +34,18 @@ pub type Verdict = sealed | refused(List<Finding>)
 pub fn seal(edit state: State, tx: Tx, id: Str, seen_revision: Int?) -> Verdict {
   plan = find_to_change(state, id, seen_revision)
   findings = inspection.inspect(current_stack(state, id, plan), state.limits)
-  if not inspection.passes(findings) { return :refused(inspection.at_fault(findings)) }
+  if not inspection.passes(findings) {
+    at_fault = inspection.at_fault(findings)
+    record(edit state, tx, id, plan.revision, :refused(state.limits, at_fault))
+    return :refused(at_fault)
+  }
 
   state.plans.put(id, Plan {
     ..plan,
     seal: Seal { at: tx.now, by: tx.user_id, limits: state.limits },
   })
 
+  record(edit state, tx, id, plan.revision, :sealed(state.limits))
   :sealed
 }
 
@@ -51,4 +58,9 @@ fn find_to_change(state: State, id: Str, seen_revision: Int?) -> Plan {
   }
 
   plan
+}
+
+fn record(edit state: State, tx: Tx, id: Str, revision: Int, take action: Action) {
+  event = Event { at: tx.now, by: tx.user_id, revision, action }
+  state.history.insert((id, state.history.count_under(id)), event)
 }

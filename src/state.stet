@@ -3,7 +3,7 @@
 import server/saved_state { Tx }
 import server/store
 import ./access { supervisor_role }
-import ./inspection
+import ./inspection { Finding }
 import ./limits { Limits, strictest }
 import ./stack { Label, Stack }
 
@@ -12,6 +12,15 @@ pub data Seal { at: Moment, by: Text, limits: Limits }
 
 // `revision` is the one in force. Its reference is repeated here, so that a list reads no stacks.
 pub data Plan { reference: Label, revision: Int, seal: Seal? = none }
+
+pub type Action =
+  | created
+  | revised
+  | refused(limits: Limits, at_fault: List<Finding>)
+  | sealed(Limits)
+
+// `revision` is the plan's once the action is done.
+pub data Event { at: Moment, by: Text, revision: Int, action: Action }
 
 pub data LimitChange { at: Moment, by: Text, limits: Limits }
 
@@ -23,6 +32,9 @@ pub type State {
   // Every revision of every plan, by the plan's id and the revision's number. It only grows, so
   // it's kept on disk.
   pub stacks: store.Table<(Text, Int), Stack, store.OnDisk> = store.Table(),
+
+  // By the plan's id, and numbered from 0. It's on disk for the same reason.
+  pub history: store.Table<(Text, Int), Event, store.OnDisk> = store.Table(),
 }
 
 pub State is store.Tables
@@ -32,7 +44,7 @@ pub const database = saved_state.Database<State>.new()
 pub State is saved_state.Stored {
   fn rules(before: State, after: State, edit tx: Tx) {
     // A new table won't compile until it's listed here.
-    State { limits, limit_changes, plans, stacks } = after
+    State { limits, limit_changes, plans, stacks, history } = after
     is_supervisor = tx.role >= supervisor_role
 
     has_same_limits = limits == before.limits
@@ -64,5 +76,15 @@ pub State is saved_state.Stored {
 
     seals_hold = plans.all_old_rows(before.plans, plan => plan.seal is none)
     tx.guard_rule("a sealed plan doesn't change", seals_hold)
+
+    is_recorded = plans.all_changes(before.plans, (id, _, changed) => {
+      history.get((id, before.history.count_under(id))) is some(event)
+        and event.by == tx.user_id
+        and event.at == tx.now
+        and changed?.revision == some(event.revision)
+    })
+
+    tx.guard_rule("each change to a plan is recorded", is_recorded)
+    tx.guard_rule("the history never changes", history.all_old_rows(before.history, _ => false))
   }
 }

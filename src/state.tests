@@ -60,7 +60,13 @@ test "each change to the limits is recorded for good" {
   expect broken_rule(before, supervisor_role, state => state.limit_changes.remove(0)) == rule
 }
 
+fn record(edit state: State, by: Str, revision: Int, action: Action) {
+  event = Event { at: Moment.epoch(), by, revision, action }
+  state.history.insert(("p", state.history.count_under("p")), event)
+}
+
 fn seal_under(edit state: State, limits: Limits) {
+  record(edit state, "ann", 1, :sealed(limits))
   _ = state.plans.update("p", plan => {
     plan.seal = Seal { at: Moment.epoch(), by: "ann", limits }
   })
@@ -87,4 +93,30 @@ test "a sealed plan doesn't change, even to a stack that passes" {
     state.stacks.insert(("p", 2), sound_stack())
     state.plans.put("p", Plan { reference: "order 17", revision: 2, seal })
   }) == "a sealed plan doesn't change"
+}
+
+fn add_revision(edit state: State) {
+  state.stacks.insert(("p", 2), sound_stack())
+  _ = state.plans.update("p", plan => { plan.revision = 2 })
+}
+
+test "each change to a plan is recorded, with who made it and the revision" {
+  before = with_plan(sound_stack())
+  rule = "each change to a plan is recorded"
+  expect broken_rule(before, loader_role, state => add_revision(edit state)) == rule
+  for (by, revision, expected) in [("ann", 2, ""), ("bo", 2, rule), ("ann", 1, rule)] {
+    expect broken_rule(before, loader_role, state => {
+      add_revision(edit state)
+      record(edit state, by, revision, :revised)
+    }) == expected
+  }
+}
+
+test "the history never changes" {
+  before = with_sealed_plan()
+  rule = "the history never changes"
+  expect broken_rule(before, supervisor_role, state => state.history.remove(("p", 0))) == rule
+  expect broken_rule(before, supervisor_role, state => {
+    _ = state.history.update(("p", 0), event => { event.by = "bo" })
+  }) == rule
 }
