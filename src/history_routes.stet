@@ -17,6 +17,7 @@ data EventView is Json {
   action: Text,
   limits: Limits? = none,
   at_fault: List<Finding>? = none,
+  reason: Text? = none,
 }
 
 fn view(event: Event) -> EventView {
@@ -26,6 +27,7 @@ fn view(event: Event) -> EventView {
     :revised => EventView { ..base, action: "revised" }
     :refused(limits, at_fault) => EventView { ..base, action: "refused", limits, at_fault }
     :sealed(limits) => EventView { ..base, action: "sealed", limits }
+    :reopened(reason) => EventView { ..base, action: "reopened", reason }
   }
 }
 

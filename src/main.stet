@@ -2,7 +2,7 @@
 //
 // What must never happen, and what stops it:
 // - A pallet that fails its check is sealed, or a sealed plan changes. `State.rules` refuses both.
-// - A loader sets the limits. `State.rules` refuses that, whichever route tries.
+// - A loader sets the limits or reopens a plan. `State.rules` refuses that, whichever route tries.
 // - A change goes unrecorded, or the record is rewritten. `State.rules` refuses that, whichever
 //   route tries.
 

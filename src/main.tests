@@ -219,14 +219,45 @@ test "a refused seal that's repeated under its idempotency key is recorded once"
   })
 }
 
+const torn = `{"reason":"a box is torn"}`
+
+test "only a supervisor can reopen a plan, and has to say why" with scenarios {
+  with_server(() => {
+    (lee, sue, plan) = (person("lee"), person("sue"), add_plan(sound_stack()))
+    expect sue.post("{plan}/reopen", torn).text_at("error") == "not_sealed"
+    _ = lee.post("{plan}/seal", "")
+    expect lee.post("{plan}/reopen", torn).status() == 403
+    expect sue.post("{plan}/reopen", `{"reason":" "}`).status() == 400
+    expect lee.get(plan).text_at("status") == "sealed"
+
+    expect sue.post("{plan}/reopen", torn).text_at("status") == "open"
+    expect lee.put(plan, json.encode(sound_stack())).status() == 200
+    expect history_of(plan) == "lee created 1, lee sealed 1, sue reopened 1, lee revised 2"
+    expect lee.get("{plan}/history").text_at("items.2.reason") == "a box is torn"
+  })
+}
+
+test "a reopened plan has to pass again, under the limits of the day" with scenarios {
+  with_server(() => {
+    (sue, plan) = (person("sue"), add_plan(staggered_stack()))
+    _ = sue.put("/limits", limits_json(75, 0))
+    expect sue.post("{plan}/seal", "").status() == 200
+    _ = sue.put("/limits", limits_json(76, 0))
+    _ = sue.post("{plan}/reopen", torn)
+    expect sue.post("{plan}/seal", "").status() == 422
+  })
+}
+
 // The access test and the request search find each route by themselves.
 fn set_up_warehouse(name: Str) -> Customer {
   (sue, lee) = (person("sue"), person("lee"))
   sealed = add_plan(stack_of([[box("box of {name}", 0, 400)]]))
   _ = lee.post("{sealed}/seal", "")
+  _ = sue.post("{sealed}/reopen", torn)
+  _ = lee.post("{sealed}/seal", "")
   _ = lee.put(add_plan(sound_stack()), json.encode(staggered_stack()))
   _ = sue.put("/limits", limits_json(70, 25))
-  Customer { people: [sue, lee], refused: [(lee, "PUT /limits")] }
+  Customer { people: [sue, lee], refused: [(lee, "PUT /limits"), (lee, "POST /plans/:id/reopen")] }
 }
 
 test "each route refuses those who may not use it" with scenarios {

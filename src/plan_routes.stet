@@ -3,12 +3,13 @@ import error
 import json { Json }
 import server/http { Created, Reply, Request, Response, SignedIn }
 import server/verbs { Verbs }
+import ./access { Supervisor }
 import ./inspection { Finding }
 import ./limits { Limits }
 import ./paging { Page, PageSize }
 import ./plans
 import ./stack { Stack }
-import ./state { database, Plan, State }
+import ./state { database, Plan, Reason, State }
 
 pub fn add_routes(edit router: http.Router<Text>) {
   // allow(mass-assignment): a Stack is only what the loader describes.
@@ -21,6 +22,7 @@ pub fn add_routes(edit router: http.Router<Text>) {
   router.read("GET /plans/:id/revisions/:revision", show_revision)
   router.read("GET /plans/:id/check", check_plan)
   router.write("POST /plans/:id/seal", seal)
+  router.write("POST /plans/:id/reopen", reopen)
 }
 
 type Status = open | sealed
@@ -132,4 +134,13 @@ fn seal(caller: SignedIn<Text>, request: Request, id: Str, seen: Seen) -> Respon
 
   if response.status != saved_refusal { return response }
   http.json(422, response.bytes()?.utf8() else panic("a refusal has no body"))
+}
+
+data Reopening is Json { reason: Reason }
+
+fn reopen(caller: Supervisor, request: Request, id: Str, reopening: Reopening) -> Response {
+  database.write(request, caller, (state, tx) => {
+    plans.reopen(edit state, tx, id, reopening.reason)
+    http.json_of(200, view_of(state, id))
+  })
 }

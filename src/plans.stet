@@ -4,7 +4,7 @@ import error
 import server/saved_state { Tx }
 import ./inspection { Finding }
 import ./stack { Stack }
-import ./state { Action, Event, Plan, Seal, State }
+import ./state { Action, Event, Plan, Reason, Seal, State }
 
 pub fn find(state: State, id: Str) -> Plan { error.found(state.plans.get(id)) }
 
@@ -47,6 +47,16 @@ pub fn seal(edit state: State, tx: Tx, id: Str, seen_revision: Int?) -> Verdict 
 
   record(edit state, tx, id, plan.revision, :sealed(state.limits))
   :sealed
+}
+
+pub fn reopen(edit state: State, tx: Tx, id: Str, reason: Reason) {
+  plan = find(state, id)
+  if plan.seal is none {
+    fail error.conflict("the plan isn't sealed", code: "not_sealed")
+  }
+
+  state.plans.put(id, Plan { ..plan, seal: none })
+  record(edit state, tx, id, plan.revision, :reopened(reason))
 }
 
 // A caller may say which revision they saw, so as not to act on a colleague's later one.

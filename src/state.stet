@@ -13,11 +13,15 @@ pub data Seal { at: Moment, by: Text, limits: Limits }
 // `revision` is the one in force. Its reference is repeated here, so that a list reads no stacks.
 pub data Plan { reference: Label, revision: Int, seal: Seal? = none }
 
+pub type Reason = Text
+  where it.char_count() <= 500 and not it.is_blank(), "must be 1 to 500 characters"
+
 pub type Action =
   | created
   | revised
   | refused(limits: Limits, at_fault: List<Finding>)
   | sealed(Limits)
+  | reopened(Reason)
 
 // `revision` is the plan's once the action is done.
 pub data Event { at: Moment, by: Text, revision: Int, action: Action }
@@ -74,8 +78,15 @@ pub State is saved_state.Stored {
 
     tx.guard_rule("a plan is sealed only if it passes under the limits in force", seals_are_earned)
 
-    seals_hold = plans.all_old_rows(before.plans, plan => plan.seal is none)
-    tx.guard_rule("a sealed plan doesn't change", seals_hold)
+    seals_hold = plans.all_changes(before.plans, (_, earlier, changed) => {
+      plan = earlier else return true
+      plan.seal is none or changed == some(Plan { ..plan, seal: none })
+    })
+
+    tx.guard_rule("a sealed plan doesn't change until it's reopened", seals_hold)
+
+    may_reopen = is_supervisor or plans.all_old_rows(before.plans, plan => plan.seal is none)
+    tx.guard_rule("only a supervisor reopens a plan", may_reopen)
 
     is_recorded = plans.all_changes(before.plans, (id, _, changed) => {
       history.get((id, before.history.count_under(id))) is some(event)

@@ -92,7 +92,7 @@ test "a sealed plan doesn't change, even to a stack that passes" {
   expect broken_rule(with_sealed_plan(), supervisor_role, state => {
     state.stacks.insert(("p", 2), sound_stack())
     state.plans.put("p", Plan { reference: "order 17", revision: 2, seal })
-  }) == "a sealed plan doesn't change"
+  }) == "a sealed plan doesn't change until it's reopened"
 }
 
 fn add_revision(edit state: State) {
@@ -119,4 +119,15 @@ test "the history never changes" {
   expect broken_rule(before, supervisor_role, state => {
     _ = state.history.update(("p", 0), event => { event.by = "bo" })
   }) == rule
+}
+
+fn reopen(edit state: State) {
+  record(edit state, "ann", 1, :reopened("a box is torn"))
+  _ = state.plans.update("p", plan => { plan.seal = none })
+}
+
+test "only a supervisor reopens a plan" {
+  rule = "only a supervisor reopens a plan"
+  expect broken_rule(with_sealed_plan(), loader_role, state => reopen(edit state)) == rule
+  expect broken_rule(with_sealed_plan(), supervisor_role, state => reopen(edit state)) == ""
 }

@@ -80,5 +80,8 @@ with server() as process:
     assert call("GET", plan, 200)["stack"] == lattice
     call("PUT", plan, 409, tower)
     assert call("GET", plan + "/revisions/1", 200) == tower
+    call("POST", plan + "/reopen", 200, {"reason": "\N{PACKAGE}" * 500}, SUPERVISOR)
+    actions = [event["action"] for event in call("GET", plan + "/history", 200)["items"]]
+    assert actions == ["created", "refused", "revised", "sealed", "reopened"]
     process.terminate()
     assert process.wait(15) == 0, "the server didn't stop cleanly"
