@@ -248,6 +248,21 @@ test "a reopened plan has to pass again, under the limits of the day" with scena
   })
 }
 
+test "the list can be narrowed to the open plans or the sealed ones" with scenarios {
+  with_server(() => {
+    (sue, first, second) = (person("sue"), add_plan(sound_stack()), add_plan(sound_stack()))
+    _ = sue.post("{first}/seal", "")
+    for (status, plan) in [("sealed", first), ("open", second)] {
+      listed = sue.get("/plans?status={status}")
+      expect listed.int_at("items.size") == 1 and "/plans/{listed.text_at("items.0.id")}" == plan
+    }
+
+    _ = sue.post("{first}/reopen", torn)
+    expect sue.get("/plans?status=sealed").int_at("items.size") == 0
+    expect sue.get("/plans?status=shipped").status() == 400
+  })
+}
+
 // The access test and the request search find each route by themselves.
 fn set_up_warehouse(name: Str) -> Customer {
   (sue, lee) = (person("sue"), person("lee"))

@@ -9,7 +9,7 @@ import ./limits { Limits }
 import ./paging { Page, PageSize }
 import ./plans
 import ./stack { Stack }
-import ./state { database, Plan, Reason, State }
+import ./state { database, Plan, Reason, State, Status }
 
 pub fn add_routes(edit router: http.Router<Text>) {
   // allow(mass-assignment): a Stack is only what the loader describes.
@@ -25,7 +25,6 @@ pub fn add_routes(edit router: http.Router<Text>) {
   router.write("POST /plans/:id/reopen", reopen)
 }
 
-type Status = open | sealed
 data SealView is Json { at: Moment, by: Text, limits: Limits }
 
 data PlanView is Json {
@@ -42,7 +41,7 @@ fn view(id: Str, plan: Plan) -> PlanView {
     id,
     reference: plan.reference,
     revision: plan.revision,
-    status: if plan.seal is none { :open } else { :sealed },
+    status: plan.status(),
     seal: plan.seal.map(sealed => SealView { at: sealed.at, by: sealed.by, limits: sealed.limits }),
   }
 }
@@ -67,13 +66,18 @@ fn revise(caller: SignedIn<Text>, request: Request, id: Str, seen: Seen, stack: 
   })
 }
 
-data Search is http.Query { from: Text = "", limit: PageSize = 50 }
+data Search is http.Query { status: Status?, from: Text = "", limit: PageSize = 50 }
 
 // The newest plan comes first.
 fn list(_: SignedIn<Text>, request: Request, search: Search) -> Page<PlanView> {
   database.read(request, state => {
-    page =
-      state.plans.all().reversed().page(search.from, search.limit, (id, plan) => view(id, plan))
+    Search { status, from, limit } = search
+    page = if status is some(wanted) {
+      state.plans.all_with_key(it => it.status, wanted.name).reversed().page(from, limit, view)
+    } else {
+      state.plans.all().reversed().page(from, limit, view)
+    }
+
     Page { items: page.items, next: page.next }
   })
 }

@@ -13,6 +13,18 @@ pub data Seal { at: Moment, by: Text, limits: Limits }
 // `revision` is the one in force. Its reference is repeated here, so that a list reads no stacks.
 pub data Plan { reference: Label, revision: Int, seal: Seal? = none }
 
+pub type Status = open | sealed
+
+pub fn Plan.status(self) -> Status {
+  if @seal is none { :open } else { :sealed }
+}
+
+pub data PlanIndexes { status: store.Index<Text> }
+
+pub PlanIndexes is store.Indexes<Text, Plan> {
+  fn add_keys(edit self, _id: Text, plan: Plan) { @status.add(plan.status().name) }
+}
+
 pub type Reason = Text
   where it.char_count() <= 500 and not it.is_blank(), "must be 1 to 500 characters"
 
@@ -31,7 +43,7 @@ pub data LimitChange { at: Moment, by: Text, limits: Limits }
 pub type State {
   pub limits: Limits = strictest,
   pub limit_changes: store.Table<Int, LimitChange> = store.Table(),  // numbered from 0
-  pub plans: store.Table<Text, Plan> = store.Table(),
+  pub plans: store.Table<Text, Plan, store.InMemory, PlanIndexes> = store.Table(),
 
   // Every revision of every plan, by the plan's id and the revision's number. It only grows, so
   // it's kept on disk.
