@@ -1,0 +1,131 @@
+// Compares the inspection with a slow model, which cuts each box's base into squares of a
+// millimetre and follows each square down. The model calls none of the code that it checks.
+import random
+import ./inspection { Fault }
+import ./limits { Limits }
+import ./stack { Carton, Layer, Pallet, Stack }
+
+const pallet = Pallet { length_mm: 5, width_mm: 4 }
+
+data ModelBox {
+  box: Carton,
+  layer: Int,
+  top: Int,
+  rests_on: List<Int>,  // For each square that touches a box, that box's position.
+  load_g: F64 = 0.0,
+}
+
+fn squares(box: Carton) -> List<(Int, Int)> {
+  var all = List<(Int, Int)>()
+  for dx in 0..box.length_mm {
+    for dy in 0..box.width_mm { all.push((box.x_mm + dx, box.y_mm + dy)) }
+  }
+
+  all
+}
+
+fn covers(box: Carton, square: (Int, Int)) -> Bool {
+  (x, y) = square
+  box.x_mm <= x < box.x_mm + box.length_mm and box.y_mm <= y < box.y_mm + box.width_mm
+}
+
+fn clash(a: Carton, b: Carton) -> Bool { a.id != b.id and squares(a).any(it => covers(b, it)) }
+
+fn is_near_deck(square: (Int, Int), margin: Int) -> Bool {
+  (x, y) = square
+  -margin <= x < pallet.length_mm + margin and -margin <= y < pallet.width_mm + margin
+}
+
+// Lowers the box a millimetre at a time, until it touches something.
+fn lower(box: Carton, layer: Int, below: [ModelBox]) -> ModelBox {
+  var height = 20, rests_on = List<Int>()
+  while height > 0 {
+    for at, other in below {
+      if other.layer == layer or other.top != height { continue }
+      for square in squares(box) {
+        if covers(other.box, square) { rests_on.push(at) }
+      }
+    }
+
+    if not rests_on.is_empty() { break }
+    height -= 1
+  }
+
+  ModelBox { box, layer, top: height + box.height_mm, rests_on }
+}
+
+fn model_of(stack: Stack) -> List<ModelBox> {
+  var model = List<ModelBox>()
+  for index, layer in stack.layers {
+    for box in layer.boxes { model.push(lower(box, index + 1, model)) }
+  }
+
+  for at in reverse 0..model.size {
+    upper = copy model[at]
+    for under in upper.rests_on {
+      model[under].load_g += (F64(upper.box.weight_g) + upper.load_g) / F64(upper.rests_on.size)
+    }
+  }
+
+  model
+}
+
+// Most layers leave out a box that would clash with another, but one in ten keeps it.
+fn random_stack(edit rng: random.Rng) -> Stack {
+  var layers = List<Layer>()
+  for layer in 0..=rng.below(5) {
+    var boxes = List<Carton>()
+    allows_clashes = rng.below(10) == 0
+    for number in 0..=rng.below(8) {
+      box = Carton {
+        id: "{layer}.{number}",
+        x_mm: rng.below(6) - 1,
+        y_mm: rng.below(5) - 1,
+        length_mm: 1 + rng.below(4),
+        width_mm: 1 + rng.below(4),
+        height_mm: 1 + rng.below(2),
+        weight_g: 1 + rng.below(20),
+        max_load_g: rng.below(40),
+      }
+
+      if allows_clashes or not boxes.any(other => clash(box, other)) { boxes.push(box) }
+    }
+
+    layers.push(Layer { boxes })
+  }
+
+  Stack { reference: "random", pallet, layers }
+}
+
+fn compare(stack: Stack, limits: Limits) {
+  (findings, model) = (inspection.inspect(stack, limits), model_of(stack))
+  expect findings.size == model.size
+  for at, ModelBox { box, layer, top, rests_on, load_g } in model {
+    (found, base) = (findings[at], squares(box))
+    expect found.id == box.id and found.layer == layer and found.bottom_mm == top - box.height_mm
+
+    clashes = model.any(other => other.layer == layer and clash(box, other.box))
+    expect found.faults.has(Fault.overlap) == clashes
+
+    held = if layer == 1 { base.count(square => is_near_deck(square, 0)) } else { rests_on.size }
+    expect found.support_percent == held * 100 / base.size
+    expect found.faults.has(Fault.support) == (held * 100 < limits.min_support_percent * base.size)
+
+    sticks_out = base.any(square => not is_near_deck(square, limits.max_overhang_mm))
+    expect found.faults.has(Fault.overhang) == sticks_out
+
+    // Rounding can move a load by a microgram for each contact, and 40 boxes have under 1000 of
+    // those.
+    (least, most) = ((load_g - 0.001).ceil(), (load_g + 0.001).ceil())
+    expect least <= F64(found.load_g) <= most
+    expect found.faults.has(Fault.crush) == (found.load_g > box.max_load_g)
+  }
+}
+
+test "the inspection agrees with a model made of squares" (seed: u64) {
+  var rng = random.new(seed)
+  for _ in 0..10 {
+    limits = Limits { min_support_percent: 25 * (1 + rng.below(4)), max_overhang_mm: rng.below(3) }
+    compare(random_stack(edit rng), limits)
+  }
+}
