@@ -3,7 +3,7 @@ import json
 import tasks
 import server/access_test { Customer }
 import server/request_search
-import server/scenarios { TestClient, anonymous, as_user }
+import server/scenarios { Reply, TestClient, anonymous, as_user, power_loss, start }
 import ./samples { box, sound_stack, stack_of, staggered_stack }
 import ./stack { Stack }
 
@@ -260,6 +260,108 @@ test "the list can be narrowed to the open plans or the sealed ones" with scenar
     _ = sue.post("{first}/reopen", torn)
     expect sue.get("/plans?status=sealed").int_at("items.size") == 0
     expect sue.get("/plans?status=shipped").status() == 400
+  })
+}
+
+test "a seal that races with stricter limits passes under the old ones or fails under the new"
+    with scenarios {
+  with_server(() => {
+    (sue, plan) = (person("sue"), add_plan(staggered_stack()))
+    _ = sue.put("/limits", limits_json(75, 0))
+    (sealing, _) = simulate(
+      only: [],
+      () => tasks.all(
+        () => person("lee").post("{plan}/seal", ""),
+        () => sue.put("/limits", limits_json(76, 0)),
+      ),
+    )
+    if sealing.status() == 200 {
+      expect sealing.json_at("seal.limits") == limits_json(75, 0)
+    } else {
+      expect sealing.status() == 422 and sealing.json_at("limits") == limits_json(76, 0)
+    }
+  })
+}
+
+// This runs many times, with a crash, a power loss, a full disk or a failed sync at each write.
+test "whatever fails, an acknowledged seal is kept, and a retry is recorded once" with scenarios {
+  set_time_limit(5m)
+  with_server(() => {
+    paths = [add_plan(sound_stack()), add_plan(staggered_stack())]
+    replies = simulate(() => tasks.map_index(2, i => seal_once(paths[i])))
+
+    // A call that was cut off has no status, so this matches on how it ended.
+    if replies[0].end is :status(200) {
+      expect person("lee").get(paths[0]).text_at("status") == "sealed"
+    }
+
+    if replies[1].end is :status(422) {
+      expect history_of(paths[1]) == "lee created 1, lee refused 1"
+    }
+
+    expect seal_once(paths[0]).status() == 200 and seal_once(paths[1]).status() == 422
+    expect history_of(paths[0]) == "lee created 1, lee sealed 1"
+    expect history_of(paths[1]) == "lee created 1, lee refused 1"
+  })
+}
+
+fn seal_once(plan: Str) -> Reply {
+  person("lee").with_header("idempotency-key", plan).post("{plan}/seal", "")
+}
+
+type Person = lee | sue
+type Deed = revise(is_staggered: Bool) | seal | reopen | set_limits(is_lax: Bool) | cut_power
+type Steps = List<(Person, Deed)> where it.size <= 16
+
+test "a plan's life agrees with a plain model" (steps: Steps) with scenarios {
+  with_server(() => {
+    plan = add_plan(sound_stack())
+    var is_sealed = false, staggered = false, lax = false, revision = 1, history = "lee created 1"
+    for (who, deed) in steps {
+      client = person(who.name)
+      match deed {
+        :revise(is_staggered) => {
+          stack = if is_staggered { staggered_stack() } else { sound_stack() }
+          expect client.put(plan, json.encode(stack)).status() == if is_sealed { 409 } else { 200 }
+          if not is_sealed {
+            staggered = is_staggered
+            revision += 1
+            history += ", {who.name} revised {revision}"
+          }
+        }
+        :seal => {
+          expected = if is_sealed { 409 } else if staggered and not lax { 422 } else { 200 }
+          expect client.post("{plan}/seal", "").status() == expected
+          if expected == 422 { history += ", {who.name} refused {revision}" }
+          if expected == 200 {
+            is_sealed = true
+            history += ", {who.name} sealed {revision}"
+          }
+        }
+        :reopen => {
+          expected = if who is :lee { 403 } else if is_sealed { 200 } else { 409 }
+          expect client.post("{plan}/reopen", torn).status() == expected
+          if expected == 200 {
+            is_sealed = false
+            history += ", sue reopened {revision}"
+          }
+        }
+        :set_limits(is_lax) => {
+          reply = client.put("/limits", limits_json(if is_lax { 75 } else { 76 }, 0))
+          expect reply.status() == if who is :lee { 403 } else { 200 }
+          if who is :sue { lax = is_lax }
+        }
+        :cut_power => {
+          power_loss()
+          start([])
+        }
+      }
+
+      saved = client.get(plan)
+      expect saved.text_at("status") == if is_sealed { "sealed" } else { "open" }
+      expect saved.int_at("stack.layers.1.boxes.0.x_mm") == if staggered { 100 } else { 0 }
+      expect history_of(plan) == history
+    }
   })
 }
 
