@@ -11,8 +11,22 @@ pub data Burden { load: Int, shares: List<Int> }
 // Returns a burden for each box. It works from the top down, so that a box has all of its load
 // before it passes any on.
 pub fn burdens(boxes: [Placed]) -> List<Burden> {
+  claim result.size == boxes.size
+
+  // A box's load is just what the boxes above pass to it, and it passes on that and its own weight.
+  claim every at in 0..boxes.size { result[at].load == passed_to(result[at + 1..], at) }
+  claim every at in 0..boxes.size {
+    is_divided(result[at].load + weight(boxes[at]), geometry.contacts(boxes, at), result[at].shares)
+  }
+
   var found = List.filled(boxes.size, Burden { load: 0, shares: [] })
   for at in reverse 0..boxes.size {
+    invariant found.size == boxes.size
+    invariant every i in at..boxes.size { found[i].load == passed_to(found[i + 1..], i) }
+    invariant every i in at..boxes.size {
+      is_divided(found[i].load + weight(boxes[i]), geometry.contacts(boxes, i), found[i].shares)
+    }
+
     load = found[at + 1..].sum(upper => upper.shares[at])
     total = load + boxes[at].box.weight_g * micrograms_per_gram
     found[at] = Burden { load, shares: divide(total, geometry.contact_areas(boxes, at)) }
@@ -24,9 +38,21 @@ pub fn burdens(boxes: [Placed]) -> List<Burden> {
 // Divides `total` in proportion to the areas. It rounds the running total and not each share, so
 // what one share loses the next one gains. With no area at all, every share is 0.
 fn divide(total: Int, areas: [Area]) -> List<Int> {
+  require total >= 0
+  claim is_divided(total, areas, result)
+
   whole = areas.sum()
   var shares = List<Int>(), covered = 0, given = 0
-  for area in areas {
+  for at, area in areas {
+    invariant shares.size == at and covered == areas[..at].sum() and given == shares.sum()
+    invariant if whole == 0 {
+      given == 0
+    } else {
+      given * whole <= total * covered < (given + 1) * whole
+    }
+
+    invariant every i in 0..at { is_fair_share(shares[i], total, areas[i], whole) }
+
     if area == 0 {
       shares.push(0)
       continue
@@ -39,4 +65,80 @@ fn divide(total: Int, areas: [Area]) -> List<Int> {
   }
 
   shares
+}
+
+spec fn weight(placed: Placed) -> Int { placed.box.weight_g * 1_000_000 }
+
+spec fn passed_to(uppers: [Burden], at: Int) -> Int {
+  uppers.sum(upper => upper.shares.get(at) else 0)
+}
+
+// The share is less than a microgram from `total * area / whole`, and no area means no share.
+spec fn is_fair_share(share: Int, total: Int, area: Int, whole: Int) -> Bool {
+  if area == 0 {
+    share == 0
+  } else {
+    share >= 0 and (share - 1) * whole < total * area < (share + 1) * whole
+  }
+}
+
+// Each area has its fair share, and if there's any area, the shares add up to the total exactly.
+spec fn is_divided(total: Int, areas: [Int], shares: [Int]) -> Bool {
+  shares.size == areas.size
+    and shares.sum() == (if areas.sum() > 0 { total } else { 0 })
+    and every i in 0..areas.size { is_fair_share(shares[i], total, areas[i], areas.sum()) }
+}
+
+// No weight is lost or counted twice: all that reaches the boxes that rest on no other box, with
+// their own weight, is what the whole stack weighs.
+pub proof fn all_weight_reaches_the_bottom(boxes: [Placed]) {
+  claim weight_at_bottom(boxes, burdens(boxes), 0) == boxes.sum(placed => weight(placed))
+
+  found = burdens(boxes)
+  weight_is_kept_from(boxes, found, 0)
+}
+
+// Adds up the weight of, and on, each box from `first` onward that rests on no other.
+spec fn weight_at_bottom(boxes: [Placed], found: [Burden], first: Int) -> Int {
+  decreases boxes.size - first
+
+  placed = boxes.get(first) else return 0
+  burden = found.get(first) else return 0
+  own = if geometry.contacts(boxes, first).sum() > 0 { 0 } else { burden.load + weight(placed) }
+  own + weight_at_bottom(boxes, found, first + 1)
+}
+
+spec fn passed_below(uppers: [Burden], first: Int) -> Int {
+  uppers.sum(upper => upper.shares.first_items(max(first, 0)).sum())
+}
+
+// The weight of the boxes from `first` onward has reached the bottom, or is on earlier boxes.
+proof fn weight_is_kept_from(boxes: [Placed], found: [Burden], first: Int) {
+  require found.size == boxes.size, 0 <= first <= boxes.size
+  require every at in 0..boxes.size {
+    found[at].shares.size == at
+      and found[at].load == passed_to(found[at + 1..], at)
+      and found[at].shares.sum()
+        == if geometry.contacts(boxes, at).sum() > 0 {
+          found[at].load + weight(boxes[at])
+        } else {
+          0
+        }
+  }
+
+  decreases boxes.size - first
+  claim weight_at_bottom(boxes, found, first) + passed_below(found[first..], first)
+    == boxes[first..].sum(placed => weight(placed))
+
+  if first < boxes.size {
+    weight_is_kept_from(boxes, found, first + 1)
+    one_more_below(found[first + 1..], first)
+  }
+}
+
+proof fn one_more_below(uppers: [Burden], at: Int) {
+  require at >= 0
+  claim passed_below(uppers, at + 1) == passed_below(uppers, at) + passed_to(uppers, at)
+
+  if uppers.size > 0 { one_more_below(uppers[1..], at) }
 }

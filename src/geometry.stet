@@ -21,6 +21,8 @@ fn shared_length(
   other_start: Position,
   other_length: Length,
 ) -> Int {
+  claim result == mm_shared(start, length, other_start, other_length)
+
   max(min(start + length, other_start + other_length) - max(start, other_start), 0)
 }
 
@@ -66,11 +68,16 @@ fn resting_height(placed: [Placed], box: Carton, layer: Int) -> Int {
 
 // Returns the area by which the box at `at` rests on each box before it.
 pub fn contact_areas(boxes: [Placed], at: Int) -> List<Area> {
+  require 0 <= at < boxes.size
+  claim result == contacts(boxes, at)
+
   upper = boxes[at]
   boxes[..at].map(lower => contact_area(upper, lower))
 }
 
 fn contact_area(upper: Placed, lower: Placed) -> Area {
+  claim result == touching(upper, lower)
+
   if lower.layer < upper.layer and lower.top() == upper.bottom {
     shared_area(upper.box, lower.box)
   } else {
@@ -87,4 +94,29 @@ pub fn supported_area(boxes: [Placed], at: Int, pallet: Pallet) -> Int {
 
 pub fn collide(a: Placed, b: Placed) -> Bool {
   a.layer == b.layer and shared_area(a.box, b.box) > 0
+}
+
+// Counts the millimetres of one stretch that lie in another.
+spec fn mm_shared(start: Int, length: Int, other_start: Int, other_length: Int) -> Int {
+  decreases length
+  claim result == max(min(start + length, other_start + other_length) - max(start, other_start), 0)
+
+  if length <= 0 { return 0 }
+  is_in_other = other_start <= start + length - 1 < other_start + other_length
+  mm_shared(start, length - 1, other_start, other_length) + if is_in_other { 1 } else { 0 }
+}
+
+pub spec fn in_common(a: Carton, b: Carton) -> Int {
+  mm_shared(a.x_mm, a.length_mm, b.x_mm, b.length_mm)
+    * mm_shared(a.y_mm, a.width_mm, b.y_mm, b.width_mm)
+}
+
+spec fn touching(upper: Placed, lower: Placed) -> Int {
+  is_level = lower.bottom + lower.box.height_mm == upper.bottom
+  if lower.layer < upper.layer and is_level { in_common(upper.box, lower.box) } else { 0 }
+}
+
+pub spec fn contacts(boxes: [Placed], at: Int) -> [Int] {
+  upper = boxes.get(at) else return []
+  boxes[..at].map(lower => touching(upper, lower))
 }
