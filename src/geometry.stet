@@ -2,7 +2,7 @@
 //
 // Boxes are rigid and may be of any height. Each one is lowered until it meets the highest box
 // beneath it from an earlier layer, and it touches only the boxes whose tops are at that height.
-import ./stack { Carton, Length, Pallet, Position, Stack }
+import ./stack { Carton, Layer, Length, Pallet, Position, Stack }
 
 // In square millimetres.
 pub type Area = Int where 0 <= it <= 100_000_000
@@ -39,6 +39,9 @@ fn area_over_deck(box: Carton, pallet: Pallet) -> Area {
 
 // Returns how far the box reaches past the pallet, on the side where that's furthest.
 pub fn overhang(box: Carton, pallet: Pallet) -> Int {
+  claim result >= 0 and is_within(box, pallet, result)
+  claim result == 0 or not is_within(box, pallet, result - 1)
+
   along = max(-box.x_mm, box.x_mm + box.length_mm - pallet.length_mm)
   across = max(-box.y_mm, box.y_mm + box.width_mm - pallet.width_mm)
   max(max(along, across), 0)
@@ -47,9 +50,20 @@ pub fn overhang(box: Carton, pallet: Pallet) -> Int {
 // Returns the boxes in the order that they're listed, so each comes after all those that it rests
 // on.
 pub fn place(stack: Stack) -> List<Placed> {
+  // Every box is there once, with its layer's number.
+  claim result.map(it => (it.box, it.layer)) == listed(stack.layers)
+  claim every at, it in result { has_settled(result[..at], it.box, it.layer, it.bottom) }
+
   var placed = List<Placed>()
   for index, layer in stack.layers {
-    for box in layer.boxes {
+    invariant placed.map(it => (it.box, it.layer)) == listed(stack.layers[..index])
+    invariant every at, it in placed { has_settled(placed[..at], it.box, it.layer, it.bottom) }
+
+    for done, box in layer.boxes {
+      invariant placed.map(it => (it.box, it.layer))
+        == listed(stack.layers[..index]) + layer.boxes[..done].map(it => (it, index + 1))
+      invariant every at, it in placed { has_settled(placed[..at], it.box, it.layer, it.bottom) }
+
       placed.push(Placed { box, layer: index + 1, bottom: resting_height(placed, box, index + 1) })
     }
   }
@@ -58,8 +72,12 @@ pub fn place(stack: Stack) -> List<Placed> {
 }
 
 fn resting_height(placed: [Placed], box: Carton, layer: Int) -> Int {
+  claim has_settled(placed, box, layer, result)
+
   var height = 0
-  for lower in placed {
+  for at, lower in placed {
+    invariant has_settled(placed[..at], box, layer, height)
+
     if lower.layer < layer and shared_area(box, lower.box) > 0 { height = max(height, lower.top()) }
   }
 
@@ -88,6 +106,9 @@ fn contact_area(upper: Placed, lower: Placed) -> Area {
 // Only the first layer stands on the deck. A later box with no box beneath it has no support, since
 // the plan then has it in mid-air.
 pub fn supported_area(boxes: [Placed], at: Int, pallet: Pallet) -> Int {
+  require 0 <= at < boxes.size
+  claim result == held_up(boxes, at, pallet)
+
   if boxes[at].layer == 1 { return area_over_deck(boxes[at].box, pallet) }
   contact_areas(boxes, at).sum(area => area)
 }
@@ -119,4 +140,36 @@ spec fn touching(upper: Placed, lower: Placed) -> Int {
 pub spec fn contacts(boxes: [Placed], at: Int) -> [Int] {
   upper = boxes.get(at) else return []
   boxes[..at].map(lower => touching(upper, lower))
+}
+
+pub spec fn held_up(boxes: [Placed], at: Int, pallet: Pallet) -> Int {
+  Placed { box, layer, .. } = boxes.get(at) else return 0
+  if layer != 1 { return contacts(boxes, at).sum() }
+  mm_shared(box.x_mm, box.length_mm, 0, pallet.length_mm)
+    * mm_shared(box.y_mm, box.width_mm, 0, pallet.width_mm)
+}
+
+// The box is inside the pallet's outline, once that's widened by `margin` on every side.
+pub spec fn is_within(box: Carton, pallet: Pallet, margin: Int) -> Bool {
+  -margin <= box.x_mm
+    and box.x_mm + box.length_mm <= pallet.length_mm + margin
+    and -margin <= box.y_mm
+    and box.y_mm + box.width_mm <= pallet.width_mm + margin
+}
+
+spec fn listed(layers: [Layer]) -> [(Carton, Int)] {
+  last = layers.last() else return []
+  listed(layers[..layers.size - 1]) + last.boxes.map(box => (box, layers.size))
+}
+
+// A box at this height hasn't sunk into one of an earlier layer, and isn't hovering.
+spec fn has_settled(earlier: [Placed], box: Carton, layer: Int, bottom: Int) -> Bool {
+  bottom >= 0
+    and earlier.all(it => not is_beneath(it, box, layer) or it.bottom + it.box.height_mm <= bottom)
+    and (bottom == 0
+      or earlier.any(it => is_beneath(it, box, layer) and it.bottom + it.box.height_mm == bottom))
+}
+
+spec fn is_beneath(lower: Placed, box: Carton, layer: Int) -> Bool {
+  lower.layer < layer and in_common(box, lower.box) > 0
 }

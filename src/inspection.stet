@@ -21,18 +21,40 @@ pub data Finding is Json {
 
 // Returns a finding for each box, in the order that they're listed.
 pub fn inspect(stack: Stack, limits: Limits) -> List<Finding> {
+  claim result.size == geometry.place(stack).size
+  claim every at, finding in result {
+    is_right(
+      finding,
+      geometry.place(stack),
+      at,
+      crush.burdens(geometry.place(stack))[at].load,
+      stack.pallet,
+      limits,
+    )
+  }
+
   boxes = geometry.place(stack)
   burdens = crush.burdens(boxes)
   List.filled_by(boxes.size, at => inspect_box(boxes, at, burdens[at].load, stack.pallet, limits))
 }
 
-pub fn passes(findings: [Finding]) -> Bool { findings.all(finding => finding.faults.is_empty()) }
+pub fn passes(findings: [Finding]) -> Bool {
+  claim result == every finding in findings { finding.faults.size == 0 }
+
+  findings.all(finding => finding.faults.is_empty())
+}
 
 pub fn at_fault(findings: [Finding]) -> List<Finding> {
+  claim every finding in findings { result.has(finding) == (finding.faults.size > 0) }
+  claim every finding in result { findings.has(finding) }
+
   findings.filter(finding => not finding.faults.is_empty())
 }
 
 fn inspect_box(boxes: [Placed], at: Int, load: Int, pallet: Pallet, limits: Limits) -> Finding {
+  require 0 <= at < boxes.size
+  claim is_right(result, boxes, at, load, pallet, limits)
+
   Placed { box, layer, bottom } = boxes[at]
   overlaps = first_collision(boxes, at)
   support_percent = 100 * geometry.supported_area(boxes, at, pallet) / geometry.base_area(box)
@@ -58,9 +80,39 @@ fn inspect_box(boxes: [Placed], at: Int, load: Int, pallet: Pallet, limits: Limi
 }
 
 fn first_collision(boxes: [Placed], at: Int) -> Label? {
+  require 0 <= at < boxes.size
+  claim (result is not none) == is_crowded(boxes, at)
+
   for other_at, other in boxes {
     if other_at != at and geometry.collide(boxes[at], other) { return other.box.id }
   }
 
   none
+}
+
+// The finding names the box at `at`, and has a fault just when the box breaks that rule. The
+// comparisons are exact, with none of the rounding in the figures that a finding shows.
+spec fn is_right(
+  finding: Finding,
+  boxes: [Placed],
+  at: Int,
+  load: Int,
+  pallet: Pallet,
+  limits: Limits,
+) -> Bool {
+  Placed { box, .. } = boxes.get(at) else return false
+  least_support = limits.min_support_percent * box.length_mm * box.width_mm
+  finding.id == box.id
+    and finding.faults.has(:overlap) == is_crowded(boxes, at)
+    and finding.faults.has(:support) == (100 * geometry.held_up(boxes, at, pallet) < least_support)
+    and finding.faults.has(:overhang)
+      == (not geometry.is_within(box, pallet, limits.max_overhang_mm))
+    and finding.faults.has(:crush) == (load > box.max_load_g * 1_000_000)
+}
+
+spec fn is_crowded(boxes: [Placed], at: Int) -> Bool {
+  placed = boxes.get(at) else return false
+  any other_at, other in boxes {
+    other_at != at and other.layer == placed.layer and geometry.in_common(placed.box, other.box) > 0
+  }
 }
