@@ -58,27 +58,37 @@ pub State is store.Tables
 pub const database = saved_state.Database<State>.new()
 
 pub State is saved_state.Stored {
+  // Each rule is tested before a change is saved, and it's also proved that no route breaks it.
   fn rules(before: State, after: State, edit tx: Tx) {
     // A new table won't compile until it's listed here.
     State { limits, limit_changes, plans, stacks, history } = after
     is_supervisor = tx.role >= supervisor_role
 
     has_same_limits = limits == before.limits
-    tx.guard_rule("only a supervisor sets the limits", has_same_limits or is_supervisor)
+    kept_limits =
+      tx.keeps_rule("only a supervisor sets the limits", has_same_limits or is_supervisor)
+    proved require kept_limits
 
     are_limits_recorded = limit_changes.all_old_rows(before.limit_changes, _ => false)
       and (has_same_limits
         or limit_changes.get(before.limit_changes.size())
           == some(LimitChange { at: tx.now, by: tx.user_id, limits }))
-    tx.guard_rule("each change to the limits is recorded for good", are_limits_recorded)
+    kept_limit_changes =
+      tx.keeps_rule("each change to the limits is recorded for good", are_limits_recorded)
+    proved require kept_limit_changes
 
-    tx.guard_rule("a saved revision never changes", stacks.all_old_rows(before.stacks, _ => false))
+    are_stacks_fixed = stacks.all_old_rows(before.stacks, _ => false)
+    kept_stacks = tx.keeps_rule("a saved revision never changes", are_stacks_fixed)
+    proved require kept_stacks
 
-    has_stack = plans.all_changes(before.plans, (id, _, changed) => {
-      changed is some(plan) and stacks.has((id, plan.revision))
+    // A revision that the plan already had is still there, by the rule above.
+    has_stack = plans.all_changes(before.plans, (id, earlier, changed) => {
+      plan = changed else return false
+      earlier?.revision == some(plan.revision) or stacks.has((id, plan.revision))
     })
 
-    tx.guard_rule("a plan is never removed, and its revision is saved", has_stack)
+    kept_plans = tx.keeps_rule("a plan is never removed, and its revision is saved", has_stack)
+    proved require kept_plans
 
     seals_are_earned = plans.all_changes(before.plans, (id, _, changed) => {
       plan = changed else return true
@@ -88,17 +98,23 @@ pub State is saved_state.Stored {
         and inspection.passes(inspection.inspect(stack, limits))
     })
 
-    tx.guard_rule("a plan is sealed only if it passes under the limits in force", seals_are_earned)
+    kept_sealing = tx.keeps_rule(
+      "a plan is sealed only if it passes under the limits in force",
+      seals_are_earned,
+    )
+    proved require kept_sealing
 
     seals_hold = plans.all_changes(before.plans, (_, earlier, changed) => {
       plan = earlier else return true
       plan.seal is none or changed == some(Plan { ..plan, seal: none })
     })
 
-    tx.guard_rule("a sealed plan doesn't change until it's reopened", seals_hold)
+    kept_seals = tx.keeps_rule("a sealed plan doesn't change until it's reopened", seals_hold)
+    proved require kept_seals
 
     may_reopen = is_supervisor or plans.all_old_rows(before.plans, plan => plan.seal is none)
-    tx.guard_rule("only a supervisor reopens a plan", may_reopen)
+    kept_reopening = tx.keeps_rule("only a supervisor reopens a plan", may_reopen)
+    proved require kept_reopening
 
     is_recorded = plans.all_changes(before.plans, (id, _, changed) => {
       history.get((id, before.history.count_under(id))) is some(event)
@@ -107,7 +123,11 @@ pub State is saved_state.Stored {
         and changed?.revision == some(event.revision)
     })
 
-    tx.guard_rule("each change to a plan is recorded", is_recorded)
-    tx.guard_rule("the history never changes", history.all_old_rows(before.history, _ => false))
+    kept_recording = tx.keeps_rule("each change to a plan is recorded", is_recorded)
+    proved require kept_recording
+
+    is_history_fixed = history.all_old_rows(before.history, _ => false)
+    kept_history = tx.keeps_rule("the history never changes", is_history_fixed)
+    proved require kept_history
   }
 }
