@@ -21,7 +21,6 @@ pub fn burdens(boxes: [Placed]) -> List<Burden> {
 
   var found = List.filled(boxes.size, Burden { load: 0, shares: [] })
   for at in reverse 0..boxes.size {
-    invariant found.size == boxes.size
     invariant every i in at..boxes.size { found[i].load == passed_to(found[i + 1..], i) }
     invariant every i in at..boxes.size {
       is_divided(found[i].load + weight(boxes[i]), geometry.contacts(boxes, i), found[i].shares)

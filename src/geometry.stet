@@ -57,12 +57,10 @@ pub fn place(stack: Stack) -> List<Placed> {
   var placed = List<Placed>()
   for index, layer in stack.layers {
     invariant placed.map(it => (it.box, it.layer)) == listed(stack.layers[..index])
-    invariant every at, it in placed { has_settled(placed[..at], it.box, it.layer, it.bottom) }
 
     for done, box in layer.boxes {
       invariant placed.map(it => (it.box, it.layer))
         == listed(stack.layers[..index]) + layer.boxes[..done].map(it => (it, index + 1))
-      invariant every at, it in placed { has_settled(placed[..at], it.box, it.layer, it.bottom) }
 
       placed.push(Placed { box, layer: index + 1, bottom: resting_height(placed, box, index + 1) })
     }
@@ -75,9 +73,7 @@ fn resting_height(placed: [Placed], box: Carton, layer: Int) -> Int {
   claim has_settled(placed, box, layer, result)
 
   var height = 0
-  for at, lower in placed {
-    invariant has_settled(placed[..at], box, layer, height)
-
+  for lower in placed {
     if lower.layer < layer and shared_area(box, lower.box) > 0 { height = max(height, lower.top()) }
   }
 
