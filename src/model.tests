@@ -113,11 +113,14 @@ fn compare(stack: Stack, limits: Limits) {
 
     sticks_out = base.any(square => not is_near_deck(square, limits.max_overhang_mm))
     expect found.faults.has(Fault.overhang) == sticks_out
+    expect base.all(square => is_near_deck(square, found.overhang_mm))
+    expect found.overhang_mm == 0
+      or base.any(square => not is_near_deck(square, found.overhang_mm - 1))
 
     // Rounding can move a load by a microgram for each contact, and 40 boxes have under 1000 of
     // those.
     (least, most) = ((load_g - 0.001).ceil(), (load_g + 0.001).ceil())
-    expect least <= F64(found.load_g) <= most
+    expect least <= F64(found.load_g) <= most and found.max_load_g == box.max_load_g
     expect found.faults.has(Fault.crush) == (found.load_g > box.max_load_g)
   }
 }

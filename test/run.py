@@ -4,6 +4,7 @@
 It's run in an empty folder, with the program's path in PROGRAM, a free port in PORT, and its
 address in URL.
 """
+import concurrent.futures
 import contextlib
 import http.client
 import json
@@ -58,6 +59,9 @@ lattice = stack([
     [box(500 + i, y=20 * i, width=20) for i in range(500)],
 ])
 
+# Every box has every fault that a first layer can, which makes the longest refusal.
+heap = stack([[box(i, x=-10_000) for i in range(1000)]])
+
 for shared in [f"sue:{LOADER}", f"lee:{SUPERVISOR}"]:
     settings = {**SETTINGS, "LOADER_TOKENS": shared}
     refused = subprocess.run([os.environ["PROGRAM"]], env=settings, capture_output=True, timeout=30)
@@ -83,5 +87,17 @@ with server() as process:
     call("POST", plan + "/reopen", 200, {"reason": "\N{PACKAGE}" * 500}, SUPERVISOR)
     actions = [event["action"] for event in call("GET", plan + "/history", 200)["items"]]
     assert actions == ["created", "refused", "revised", "sealed", "reopened"]
+
+    # A long history of large refusals comes in pages, and none is left out.
+    plan = "/plans/" + call("POST", "/plans", 201, heap)["id"]
+    with concurrent.futures.ThreadPoolExecutor(8) as pool:
+        refusals = pool.map(lambda _: len(call("POST", plan + "/seal", 422)["at_fault"]), range(40))
+        assert list(refusals) == [1000] * 40
+    events, cursor = 0, ""
+    while cursor is not None:
+        page = call("GET", f"{plan}/history?limit=200&from={cursor}", 200)
+        events, cursor = events + len(page["items"]), page["next"]
+    assert events == 41
+
     process.terminate()
     assert process.wait(15) == 0, "the server didn't stop cleanly"
