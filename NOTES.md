@@ -19,3 +19,25 @@
 4. A sealed plan doesn't change until it's reopened, and then it has to pass again.
 5. Only a supervisor reopens a plan or sets the limits.
 6. Every change is recorded with who made it and when, and the record is never rewritten.
+
+## Other rules
+- There's one warehouse. Everyone who's signed in sees every plan, and may revise or seal any open one.
+  A supervisor can do all that a loader can.
+- A name or a token that's listed as both a loader's and a supervisor's stops the server from starting.
+- A box is lowered until it meets the highest box beneath it from any earlier layer, so uneven columns
+  each stack up at their own height. It touches only the boxes whose tops are at that height.
+- Only the first layer stands on the pallet, which counts as a solid deck. A later box with no box
+  beneath it has no support, and the part of a first-layer box that's past the edge has none either.
+- Overhang is measured from the pallet's edge for every layer, on the side where it's greatest.
+- A box passes all of its weight to the boxes that it touches, even if part of it rests on nothing.
+  Its own weight doesn't count toward its load.
+- A box that's exactly at a limit passes. Support is shown rounded down, and load rounded up.
+- Loads are worked out in micrograms, so one can be off by up to a microgram for each contact above it.
+  That decides the verdict only for a box that's as near as that to its limit.
+- The support limit is 1 to 100%, and the overhang limit 0 to 10,000 mm.
+- A plan has 1 to 1,000 boxes with different ids, and no empty layer. An id or a reference has up to 64
+  characters, and references needn't be unique. Sizes are 1 to 10,000 mm, and positions are within
+  10,000 mm of the corner. A box weighs 1 g to 10 t, and can bear 0 to 1,000 t.
+- An unsafe plan can be stored. It's checked only when someone asks for a check or a seal.
+- A refused seal is in the history, with its limits and the boxes at fault. A mere check isn't.
+- Reopening needs a reason, of up to 500 characters. Plans are never deleted.

@@ -1,10 +1,14 @@
-// A service that checks how pallets are stacked, and seals the plans that pass.
+// A service that checks how pallets are stacked, and seals the plans that pass. inspection.stet
+// does the checking, with geometry.stet and crush.stet. plans.stet has what can be done to a plan,
+// and state.stet has the stored data.
 //
 // What must never happen, and what stops it:
-// - A pallet that fails its check is sealed, or a sealed plan changes. `State.rules` refuses both.
-// - A loader sets the limits or reopens a plan. `State.rules` refuses that, whichever route tries.
-// - A change goes unrecorded, or the record is rewritten. `State.rules` refuses that, whichever
-//   route tries.
+// - A box's fault is missed, or a sound box is blamed. See the claims on `inspection.inspect`.
+// - Weight is lost or counted twice. See `crush.all_weight_reaches_the_bottom`.
+// - A plan that fails its check is sealed, or a sealed plan changes. `State.rules` refuses these
+//   and those below, whichever route tries.
+// - A loader reopens a plan or sets the limits.
+// - A change goes unrecorded, or the record is rewritten.
 
 import cores
 import settings
