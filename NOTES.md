@@ -1,15 +1,7 @@
 # Notes
 
 ## Open questions about the spec
-- **Should stricter limits reopen pallets that are already sealed?** Here they don't, since the spec
-  lets only a supervisor reopen one. A seal shows the limits that it passed under.
-- **How near in height must two boxes be to share a load?** Here they must be level to the
-  millimetre, so a box that's 1 mm shorter than its neighbour carries none of a box across both.
-  Real cardboard gives a little, and the owner may want a tolerance.
-- **Should tipping be checked?** The spec names only support, overhang and crush load. With a support
-  limit of 50% or less, a box can pass although its centre is over thin air.
-- **What are the limits before a supervisor sets any?** Here they're the strictest: 100% support
-  and no overhang.
+None.
 
 ## What must always hold
 1. A pallet is sealed only if every box is supported enough, overhangs no more than is allowed, and
@@ -25,7 +17,8 @@
   A supervisor can do all that a loader can.
 - A name or a token that's listed as both a loader's and a supervisor's stops the server from starting.
 - A box is lowered until it meets the highest box beneath it from any earlier layer, so uneven columns
-  each stack up at their own height. It touches only the boxes whose tops are at that height.
+  each stack up at their own height. It touches only the boxes whose tops are at that height, to the
+  millimetre. So a box that's 1 mm shorter than its neighbour carries none of a box across both.
 - Only the first layer stands on the pallet, which counts as a solid deck. A later box with no box
   beneath it has no support, and the part of a first-layer box that's past the edge has none either.
 - Overhang is measured from the pallet's edge for every layer, on the side where it's greatest.
@@ -34,7 +27,8 @@
 - A box that's exactly at a limit passes. Support is shown rounded down, and load rounded up.
 - Loads are worked out in micrograms, so one can be off by up to a microgram for each contact above it.
   That decides the verdict only for a box that's as near as that to its limit.
-- The support limit is 1 to 100%, and the overhang limit 0 to 10,000 mm.
+- The support limit is 1 to 100%, and the overhang limit 0 to 10,000 mm. They start at 100% and 0 mm.
+- Stricter limits don't reopen a sealed pallet. Its seal shows the limits that it passed under.
 - A plan has 1 to 1,000 boxes with different ids, and no empty layer. An id or a reference has up to 64
   characters, and references needn't be unique. Sizes are 1 to 10,000 mm, and positions are within
   10,000 mm of the corner. A box weighs 1 g to 10 t, and can bear 0 to 1,000 t.

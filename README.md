@@ -1,7 +1,9 @@
 # Pallet stack validation service
 An HTTP service that checks how a pallet is stacked, for support, overhang and crush load. It seals a
 plan that passes, and names the boxes at fault in one that doesn't. Only a supervisor can reopen a
-sealed plan. NOTES.md has the open questions and the finer rules.
+sealed plan. NOTES.md has the finer rules.
+
+**Tipping isn't checked.** A box that has enough support passes even if its centre is over thin air.
 
 ## Running it
     stet build
