@@ -4,7 +4,7 @@ import tasks
 import server/access_test { Customer }
 import server/request_search
 import server/scenarios { Reply, TestClient, anonymous, as_user, power_loss, start }
-import ./samples { box, sound_stack, stack_of, staggered_stack }
+import ./samples { box, interlocked_stack, sound_stack, stack_of, staggered_stack }
 import ./stack { Stack }
 
 const tokens: List<Text> = [
@@ -148,6 +148,18 @@ test "a plan is refused until it's mended, and once it's sealed nobody can chang
         expect reply.status() == 409 and reply.text_at("error") == "sealed"
       }
     }
+  })
+}
+
+test "an interlocked pallet is sealed at its rating, and refused a gram past it" with scenarios {
+  with_server(() => {
+    (lee, sound) = (person("lee"), add_plan(interlocked_stack(2, 5_000, 5_000)))
+    expect lee.get("{sound}/check").json_at("passes") == "true"
+    expect lee.post("{sound}/seal", "").status() == 200
+
+    refusal = lee.post("{add_plan(interlocked_stack(2, 5_000, 4_999))}/seal", "")
+    expect refusal.status() == 422 and refusal.int_at("at_fault.size") == 5
+    for i in 0..5 { expect refusal.int_at("at_fault.{i}.load_g") == 5_000 }
   })
 }
 

@@ -1,5 +1,5 @@
 // Boxes and stacks for the other tests to start from.
-import ./stack { Carton, Label, Layer, Length, Pallet, Position, Stack }
+import ./stack { Capacity, Carton, Label, Layer, Length, Pallet, Position, Stack, Weight }
 
 // A strong box of 10 kg, which is 100 mm wide and high, on the pallet's near edge.
 pub fn box(id: Label, x: Position, length: Length) -> Carton {
@@ -15,17 +15,54 @@ pub fn box(id: Label, x: Position, length: Length) -> Carton {
   }
 }
 
-// These layers, on a pallet of 1200 by 800 mm.
-pub fn stack_of(layers: [List<Carton>]) -> Stack {
+// A box that's 200 mm high. Its base is (x, y, length, width).
+pub fn carton(
+  id: Label,
+  base: (Int, Int, Int, Int),
+  weight_g: Weight,
+  max_load_g: Capacity,
+) -> Carton {
+  (x_mm, y_mm, length_mm, width_mm) = base
+  Carton { id, x_mm, y_mm, length_mm, width_mm, height_mm: 200, weight_g, max_load_g }
+}
+
+pub fn stack_on(length_mm: Length, width_mm: Length, layers: [List<Carton>]) -> Stack {
   Stack {
     reference: "order 17",
-    pallet: Pallet { length_mm: 1200, width_mm: 800 },
+    pallet: Pallet { length_mm, width_mm },
     layers: layers.map(boxes => Layer { boxes }),
   }
 }
+
+pub fn stack_of(layers: [List<Carton>]) -> Stack { stack_on(1200, 800, layers) }
 
 // This passes under any limits.
 pub fn sound_stack() -> Stack { stack_of([[box("a", 0, 400)], [box("b", 0, 400)]]) }
 
 // Box b has 75% of its base on box a.
 pub fn staggered_stack() -> Stack { stack_of([[box("a", 0, 400)], [box("b", 100, 400)]]) }
+
+// Layers of five like cartons, "1a" to "1e" and so on, each turned about from the layer below.
+pub fn interlocked_stack(height: Int, weight_g: Weight, max_load_g: Capacity) -> Stack {
+  odd = [
+    (0, 0, 600, 400),
+    (600, 0, 600, 400),
+    (0, 400, 400, 600),
+    (400, 400, 400, 600),
+    (800, 400, 400, 600),
+  ]
+  even = [
+    (0, 0, 400, 600),
+    (400, 0, 400, 600),
+    (800, 0, 400, 600),
+    (0, 600, 600, 400),
+    (600, 600, 600, 400),
+  ]
+  letters = ["a", "b", "c", "d", "e"]
+  layers = List.filled_by(height, below => {
+    bases = if below % 2 == 0 { odd } else { even }
+    List.filled_by(5, i => carton("{below + 1}{letters[i]}", bases[i], weight_g, max_load_g))
+  })
+
+  stack_on(1200, 1000, layers)
+}

@@ -1,0 +1,68 @@
+// Stacks whose loads don't divide evenly, and whose boxes are at their limits or just past them.
+import ./inspection { Finding, at_fault, inspect, passes }
+import ./limits { strictest }
+import ./samples { carton, interlocked_stack, stack_on }
+import ./stack { Carton, Layer, Stack }
+
+// Describes the boxes at fault, as in "p crush 334, q crush 668".
+fn blamed(findings: [Finding]) -> Text {
+  at_fault(findings)
+    .map(it => "{it.id} {it.faults.map(fault => fault.name).join("+")} {it.load_g}")
+    .join(", ")
+}
+
+test "interlocked cartons at their rating pass, in either order" {
+  var stack = interlocked_stack(2, 5_000, 5_000)
+  if each(false, true) {
+    stack = Stack { ..stack, layers: stack.layers.map(it => Layer { boxes: it.boxes.reversed() }) }
+  }
+
+  findings = inspect(stack, strictest)
+  expect blamed(findings) == ""
+  expect findings.map(it => it.load_g) == List.filled(5, 5_000) + List.filled(5, 0)
+}
+
+test "interlocked cartons that are a gram over are all named, with the same load" {
+  expect blamed(inspect(interlocked_stack(2, 5_000, 4_999), strictest))
+    == "1a crush 5000, 1b crush 5000, 1c crush 5000, 1d crush 5000, 1e crush 5000"
+}
+
+test "each carton of a tall interlocked stack carries one carton for each layer above it" {
+  (height, weight_g) = each((5, 10_000), (200, 5_000))
+  findings = inspect(interlocked_stack(height, weight_g, (height - 1) * weight_g), strictest)
+  for finding in findings { expect finding.load_g == (height - finding.layer) * weight_g }
+  expect findings.size == 5 * height and passes(findings)
+}
+
+test "a box that's over by a third of a gram is named, and one that's under by a third isn't" {
+  p = carton("p", (0, 0, 100, 300), 10_000, 333)
+  q = carton("q", (100, 0, 200, 300), 10_000, 667)
+  t = carton("t", (0, 0, 300, 300), 1_000, 0)
+  findings = inspect(stack_on(1200, 1000, [[p, q], [t]]), strictest)
+  expect findings.map(it => it.load_g) == [334, 667, 0]
+  expect blamed(findings) == "p crush 334"
+}
+
+test "a hundredth of a gram crushes a box that can bear nothing" {
+  p = carton("p", (0, 0, 10, 300), 10_000, 0)
+  q = carton("q", (10, 0, 990, 300), 10_000, 1)
+  t = carton("t", (0, 0, 1000, 300), 1, 0)
+  findings = inspect(stack_on(1200, 1000, [[p, q], [t]]), strictest)
+  expect findings.map(it => it.load_g) == [1, 1, 0]
+  expect blamed(findings) == "p crush 1"
+}
+
+// Box p has 10 slats of 1 g, which carry a 999th of the 1,000 g that lies across all the slats. So
+// its load is 11.001001 g.
+test "a milligram too much is found, though it's spread over 2,000 contacts" {
+  p = carton("p", (0, 0, 10, 200), 1, 11)
+  q = carton("q", (10, 0, 9_980, 200), 1, 2_000)
+  var slats = List<Carton>()
+  for i in 0..10 {
+    slats.push(carton("on p {i}", (i, 0, 1, 200), 1, 2_000))
+    slats.push(carton("on q {i}", (10 + 998 * i, 0, 998, 200), 1, 2_000))
+  }
+
+  across = List.filled_by(200, i => carton("across {i}", (0, i, 9_990, 1), 5, 0))
+  expect blamed(inspect(stack_on(9_990, 200, [[p, q], slats, across]), strictest)) == "p crush 12"
+}
