@@ -66,6 +66,40 @@ fn divide(total: Int, areas: [Area]) -> List<Int> {
   shares
 }
 
+// A box's true load is what dividing by contact area gives with no rounding. It's `true_load`
+// grams over `true_load_parts`.
+pub spec fn true_load(boxes: [Placed], at: Int) -> Int { exactly_passed(boxes, at + 1, at) }
+
+pub spec fn true_load_parts(boxes: [Placed], at: Int) -> Int { parts(boxes, at + 1) }
+
+// What the boxes from `first` onward pass to the box at `at`, in `parts(boxes, first)` to the gram.
+// The box at `first` passes `total * area / whole`, so the parts get `whole` times finer.
+spec fn exactly_passed(boxes: [Placed], first: Int, at: Int) -> Int {
+  decreases boxes.size - first
+
+  upper = boxes.get(first) else return 0
+  total = exactly_passed(boxes, first + 1, first) + upper.box.weight_g * parts(boxes, first + 1)
+  area = geometry.contacts(boxes, first).get(at) else 0
+  total * area + exactly_passed(boxes, first + 1, at) * whole_area(boxes, first)
+}
+
+// A common denominator for all that the boxes from `first` onward pass down.
+spec fn parts(boxes: [Placed], first: Int) -> Int {
+  decreases boxes.size - first
+  claim result >= 1
+
+  if 0 <= first < boxes.size { parts(boxes, first + 1) * whole_area(boxes, first) } else { 1 }
+}
+
+// A box that rests on no other has nothing to divide by, so it counts as 1.
+spec fn whole_area(boxes: [Placed], at: Int) -> Int { max(geometry.contacts(boxes, at).sum(), 1) }
+
+// `grams` is the true load rounded up, except that less than a milligram may be left off.
+pub spec fn is_rounded_load(grams: Int, boxes: [Placed], at: Int) -> Bool {
+  (load, per_gram) = (true_load(boxes, at), true_load_parts(boxes, at))
+  (grams - 1) * per_gram < load and 1000 * load < (1000 * grams + 1) * per_gram
+}
+
 spec fn weight(placed: Placed) -> Int { placed.box.weight_g * 1_000_000 }
 
 spec fn passed_to(uppers: [Burden], at: Int) -> Int {

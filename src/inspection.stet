@@ -33,6 +33,12 @@ pub fn inspect(stack: Stack, limits: Limits) -> List<Finding> {
     )
   }
 
+  claim every at, finding in result {
+    crush.is_rounded_load(finding.load_g, geometry.place(stack), at)
+  }
+
+  claim every at, finding in result { is_crush_right(finding, geometry.place(stack), at) }
+
   boxes = geometry.place(stack)
   burdens = crush.burdens(boxes)
   List.filled_by(boxes.size, at => inspect_box(boxes, at, burdens[at].load, stack.pallet, limits))
@@ -108,6 +114,14 @@ spec fn is_right(
     and finding.faults.has(:overhang)
       == (not geometry.is_within(box, pallet, limits.max_overhang_mm))
     and finding.faults.has(:crush) == (load > box.max_load_g * 1_000_000)
+}
+
+// A box that can bear its true load isn't blamed, and one that's a milligram or more over is.
+spec fn is_crush_right(finding: Finding, boxes: [Placed], at: Int) -> Bool {
+  Placed { box, .. } = boxes.get(at) else return false
+  per_gram = crush.true_load_parts(boxes, at)
+  excess = crush.true_load(boxes, at) - box.max_load_g * per_gram
+  if finding.faults.has(:crush) { excess > 0 } else { 1000 * excess < per_gram }
 }
 
 spec fn is_crowded(boxes: [Placed], at: Int) -> Bool {

@@ -1,8 +1,9 @@
 // Stacks whose loads don't divide evenly, and whose boxes are at their limits or just past them.
+import random
 import ./inspection { Finding, at_fault, inspect, passes }
 import ./limits { strictest }
 import ./samples { carton, interlocked_stack, stack_on }
-import ./stack { Carton, Layer, Stack }
+import ./stack { Carton, Layer, Length, Stack }
 
 // Describes the boxes at fault, as in "p crush 334, q crush 668".
 fn blamed(findings: [Finding]) -> Text {
@@ -65,4 +66,48 @@ test "a milligram too much is found, though it's spread over 2,000 contacts" {
 
   across = List.filled_by(200, i => carton("across {i}", (0, i, 9_990, 1), 5, 0))
   expect blamed(inspect(stack_on(9_990, 200, [[p, q], slats, across]), strictest)) == "p crush 12"
+}
+
+// Covers a square pallet with `count` bases of equal area, in rows of up to six that all run the
+// same way. Each is (x, y, length, width), and they come in any order.
+fn random_pattern(edit rng: random.Rng, count: Int, side: Length) -> List<(Int, Int, Int, Int)> {
+  require side % (60 * count) == 0
+
+  is_turned = rng.below(2) == 0
+  var bases = List<(Int, Int, Int, Int)>()
+  while bases.size < count {
+    in_row = 1 + rng.below(min(count - bases.size, 6))
+    (x, length, width) = (side / count * bases.size, side / count * in_row, side / in_row)
+    for y in 0..side by width {
+      bases.push(if is_turned { (y, x, width, length) } else { (x, y, length, width) })
+    }
+  }
+
+  rng.shuffle(edit bases)
+  bases
+}
+
+// The cartons have the same weight and area, and each layer covers the pallet. So whatever the
+// patterns are, a carton carries just one carton's weight for each layer above it.
+test "like cartons in any pattern pass at their rating, and not a gram past it" (seed: u64) {
+  var rng = random.new(seed)
+  (count, height) = (2 + rng.below(15), 2 + rng.below(12))
+  (side, weight_g) = (60 * count * (1 + rng.below(10)), 1 + rng.below(10.pow(1 + rng.below(7))))
+  var layers = List<List<Carton>>(), loads = List<Int>(), weak = List<Text>()
+  for layer in 1..=height {
+    load_g = weight_g * (height - layer)
+    var boxes = List<Carton>()
+    for number, base in random_pattern(edit rng, count, side) {
+      (id, is_weak) = ("{layer}.{number}", load_g > 0 and rng.below(10) == 0)
+      boxes.push(carton(id, base, weight_g, if is_weak { load_g - 1 } else { load_g }))
+      loads.push(load_g)
+      if is_weak { weak.push("{id} crush {load_g}") }
+    }
+
+    layers.push(boxes)
+  }
+
+  findings = inspect(stack_on(side, side, layers), strictest)
+  expect findings.map(it => it.load_g) == loads
+  expect blamed(findings) == weak.join(", ")
 }

@@ -1,5 +1,6 @@
 // Compares the inspection with a slow model, which cuts each box's base into squares of a
 // millimetre and follows each square down. The model calls none of the code that it checks.
+import big { Nat }
 import random
 import ./inspection { Fault }
 import ./limits { Limits }
@@ -7,12 +8,39 @@ import ./stack { Carton, Layer, Pallet, Stack }
 
 const pallet = Pallet { length_mm: 5, width_mm: 4 }
 
+// An exact number of grams.
+data Fraction { over: Nat, under: Nat }
+
+fn nat(n: Int) -> Nat { Nat.from_u64(u64(n)) }
+
+fn fraction(over: Int, under: Int = 1) -> Fraction {
+  Fraction { over: nat(over), under: nat(under) }
+}
+
+fn Fraction.plus(self, other: Fraction) -> Fraction {
+  over = @over.mul(other.under).add(other.over.mul(@under))
+  under = @under.mul(other.under)
+  common = over.gcd(under)
+  Fraction {
+    over: over.div_rem(common)?.quotient else panic("a denominator is 0"),
+    under: under.div_rem(common)?.quotient else panic("a denominator is 0"),
+  }
+}
+
+fn Fraction.divided_by(self, n: Int) -> Fraction {
+  Fraction { over: @over, under: @under.mul(nat(n)) }
+}
+
+fn Fraction.is_below(self, other: Fraction) -> Bool {
+  @over.mul(other.under).compare(other.over.mul(@under)) < 0
+}
+
 data ModelBox {
   box: Carton,
   layer: Int,
   top: Int,
   rests_on: List<Int>,  // For each square that touches a box, that box's position.
-  load_g: F64 = 0.0,
+  load: Fraction = fraction(0),
 }
 
 fn squares(box: Carton) -> List<(Int, Int)> {
@@ -63,7 +91,8 @@ fn model_of(stack: Stack) -> List<ModelBox> {
   for at in reverse 0..model.size {
     upper = copy model[at]
     for under in upper.rests_on {
-      model[under].load_g += (F64(upper.box.weight_g) + upper.load_g) / F64(upper.rests_on.size)
+      on_square = upper.load.plus(fraction(upper.box.weight_g)).divided_by(upper.rests_on.size)
+      model[under].load = model[under].load.plus(on_square)
     }
   }
 
@@ -100,7 +129,7 @@ fn random_stack(edit rng: random.Rng) -> Stack {
 fn compare(stack: Stack, limits: Limits) {
   (findings, model) = (inspection.inspect(stack, limits), model_of(stack))
   expect findings.size == model.size
-  for at, ModelBox { box, layer, top, rests_on, load_g } in model {
+  for at, ModelBox { box, layer, top, rests_on, load } in model {
     (found, base) = (findings[at], squares(box))
     expect found.id == box.id and found.layer == layer and found.bottom_mm == top - box.height_mm
 
@@ -117,10 +146,10 @@ fn compare(stack: Stack, limits: Limits) {
     expect found.overhang_mm == 0
       or base.any(square => not is_near_deck(square, found.overhang_mm - 1))
 
-    // Rounding can move a load by a microgram for each contact, and 40 boxes have under 1000 of
-    // those.
-    (least, most) = ((load_g - 0.001).ceil(), (load_g + 0.001).ceil())
-    expect least <= F64(found.load_g) <= most and found.max_load_g == box.max_load_g
+    // The load is rounded up to a gram, and less than a milligram may be left off.
+    expect fraction(found.load_g).is_below(load.plus(fraction(1)))
+    expect load.is_below(fraction(found.load_g).plus(fraction(1, 1000)))
+    expect found.max_load_g == box.max_load_g
     expect found.faults.has(Fault.crush) == (found.load_g > box.max_load_g)
   }
 }
