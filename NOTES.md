@@ -5,9 +5,11 @@ None.
 
 ## What must always hold
 1. A pallet is sealed only if every box is supported enough, overhangs no more than is allowed, and
-   can bear the weight on it, by the limits in force at that moment.
+   can bear the weight on it, by the limits in force at that moment. A box's true load is what dividing
+   by contact area gives with no rounding, and one that's over by a milligram or more is always at fault.
 2. Weight is passed down by contact area, and none of it is lost or counted twice.
-3. A pallet that's refused has every box at fault named, and no other.
+3. A pallet that's refused has every box at fault named, and no other. So a box that can bear its true
+   load is never blamed for crush.
 4. A sealed plan doesn't change until it's reopened, and then it has to pass again.
 5. Only a supervisor reopens a plan or sets the limits.
 6. Every change is recorded with who made it and when, and the record is never rewritten.
@@ -24,9 +26,7 @@ None.
 - Overhang is measured from the pallet's edge for every layer, on the side where it's greatest.
 - A box passes all of its weight to the boxes that it touches, even if part of it rests on nothing.
   Its own weight doesn't count toward its load.
-- A box that's exactly at a limit passes. Support is shown rounded down, and load rounded up.
-- Loads are worked out in micrograms, so one can be off by up to a microgram for each contact above it.
-  That decides the verdict only for a box that's as near as that to its limit.
+- A box that's exactly at a limit passes. Support is shown rounded down.
 - The support limit is 1 to 100%, and the overhang limit 0 to 10,000 mm. They start at 100% and 0 mm.
 - Stricter limits don't reopen a sealed pallet. Its seal shows the limits that it passed under.
 - A plan has 1 to 1,000 boxes with different ids, and no empty layer. An id or a reference has up to 64

@@ -64,6 +64,9 @@ With lighter tins it's sealed, and stays so until Sue reopens it:
   place a box's corner from the pallet's, along its length and width, and may be negative.
 - A box's `faults` are any of `support`, `overhang`, `crush` and `overlap`, which means that it takes up
   the same space as another in its layer. `overlaps` then names one such box.
+- `load_g` is a box's true load, which is what dividing by contact area gives with no rounding, rounded
+  up to a gram. It exceeds `max_load_g` just when there's a `crush` fault. **An excess of less than a
+  milligram may be let pass,** and left out of `load_g`. A milligram or more never is.
 - Add `?revision=N` to a plan's `PUT` or seal to be sure of acting on the revision that you saw.
 - An error is `{"error": CODE, "message": …}`. A 409's code is usually `sealed`, `not_sealed` or
   `stale_revision`, and a 400 names the bad `field`.
@@ -75,7 +78,7 @@ With lighter tins it's sealed, and stays so until Sue reopens it:
 - Every box is checked, at the height where it would come to rest on the earlier layers.
 - A box gets a fault just when it breaks that rule, and a stack passes just when no box has one.
 - A box's load is what the boxes on it pass down. Each divides its weight and its load by contact area,
-  to within a microgram a share, and exactly the stack's weight reaches the bottom.
+  to within a picogram a share, and exactly the stack's weight reaches the bottom.
 
 **Proved of every route,** and checked again before each change is saved. These trust the library's
 store and sign-in:

@@ -1,16 +1,34 @@
-// Passes weight down a stack. Loads are counted in whole micrograms, so that dividing one loses
-// nothing, and rounding moves far less weight than a scale could show.
+// Passes weight down a stack. Exact fractions would grow with every box, so loads are counted in
+// whole picograms, and dividing one loses nothing. That moves a load a little from its true value,
+// which `loads_g` allows for.
 import ./geometry { Area, Placed }
+import ./stack { max_boxes }
 
-pub const micrograms_per_gram = 1_000_000
+const picograms_per_gram = 1_000_000_000_000
+
+// No load is further than this from the true one, in picograms. Rounding moves less than one at
+// each contact, and a box touches fewer than `max_boxes` others.
+const max_drift = max_boxes * max_boxes
+
+// Returns the load on each box, rounded up to a gram. It's the least that the true load could be
+// that's rounded, so drift never adds a gram.
+pub fn loads_g(boxes: [Placed]) -> List<Int> {
+  require boxes.size <= max_boxes
+  claim result.size == boxes.size
+  claim every at, grams in result { is_rounded_load(grams, boxes, at) }
+
+  burdens(boxes).map(
+    burden => Int((burden.load - max_drift).div_round(picograms_per_gram, :ceiling) else never)
+  )
+}
 
 // `load` is the weight on a box. `shares` is what the box passes to each one before it in the list,
 // out of that load and its own weight.
-pub data Burden { load: Int, shares: List<Int> }
+data Burden { load: i128, shares: List<i128> }
 
 // Returns a burden for each box. It works from the top down, so that a box has all of its load
 // before it passes any on.
-pub fn burdens(boxes: [Placed]) -> List<Burden> {
+fn burdens(boxes: [Placed]) -> List<Burden> {
   claim result.size == boxes.size
 
   // A box's load is just what the boxes above pass to it, and it passes on that and its own weight.
@@ -27,7 +45,7 @@ pub fn burdens(boxes: [Placed]) -> List<Burden> {
     }
 
     load = found[at + 1..].sum(upper => upper.shares[at])
-    total = load + boxes[at].box.weight_g * micrograms_per_gram
+    total = load + i128(boxes[at].box.weight_g) * picograms_per_gram
     found[at] = Burden { load, shares: divide(total, geometry.contact_areas(boxes, at)) }
   }
 
@@ -36,12 +54,12 @@ pub fn burdens(boxes: [Placed]) -> List<Burden> {
 
 // Divides `total` in proportion to the areas. It rounds the running total and not each share, so
 // what one share loses the next one gains. With no area at all, every share is 0.
-fn divide(total: Int, areas: [Area]) -> List<Int> {
+fn divide(total: i128, areas: [Area]) -> List<i128> {
   require total >= 0
   claim is_divided(total, areas, result)
 
   whole = areas.sum()
-  var shares = List<Int>(), covered = 0, given = 0
+  var shares = List<i128>(), covered = 0, given: i128 = 0
   for at, area in areas {
     invariant shares.size == at and covered == areas[..at].sum() and given == shares.sum()
     invariant if whole == 0 {
@@ -100,13 +118,13 @@ pub spec fn is_rounded_load(grams: Int, boxes: [Placed], at: Int) -> Bool {
   (grams - 1) * per_gram < load and 1000 * load < (1000 * grams + 1) * per_gram
 }
 
-spec fn weight(placed: Placed) -> Int { placed.box.weight_g * 1_000_000 }
+spec fn weight(placed: Placed) -> Int { placed.box.weight_g * 1_000_000_000_000 }
 
 spec fn passed_to(uppers: [Burden], at: Int) -> Int {
   uppers.sum(upper => upper.shares.get(at) else 0)
 }
 
-// The share is less than a microgram from `total * area / whole`, and no area means no share.
+// The share is less than a picogram from `total * area / whole`, and no area means no share.
 spec fn is_fair_share(share: Int, total: Int, area: Int, whole: Int) -> Bool {
   if area == 0 {
     share == 0

@@ -1,9 +1,9 @@
 import ./samples { box, stack_of }
 import ./stack { Carton }
 
-const kg = 1_000_000_000
+const kg: i128 = 1_000_000_000_000_000
 
-fn loads(layers: [List<Carton>]) -> List<Int> {
+fn loads(layers: [List<Carton>]) -> List<i128> {
   burdens(geometry.place(stack_of(layers))).map(burden => burden.load)
 }
 

@@ -1,6 +1,6 @@
 // Measures each box of a stack, and says which are at fault.
 import json { Json }
-import ./crush { micrograms_per_gram }
+import ./crush
 import ./geometry { Placed }
 import ./limits { Limits }
 import ./stack { Label, Pallet, Stack }
@@ -23,14 +23,7 @@ pub data Finding is Json {
 pub fn inspect(stack: Stack, limits: Limits) -> List<Finding> {
   claim result.size == geometry.place(stack).size
   claim every at, finding in result {
-    is_right(
-      finding,
-      geometry.place(stack),
-      at,
-      crush.burdens(geometry.place(stack))[at].load,
-      stack.pallet,
-      limits,
-    )
+    is_right(finding, geometry.place(stack), at, stack.pallet, limits)
   }
 
   claim every at, finding in result {
@@ -40,8 +33,8 @@ pub fn inspect(stack: Stack, limits: Limits) -> List<Finding> {
   claim every at, finding in result { is_crush_right(finding, geometry.place(stack), at) }
 
   boxes = geometry.place(stack)
-  burdens = crush.burdens(boxes)
-  List.filled_by(boxes.size, at => inspect_box(boxes, at, burdens[at].load, stack.pallet, limits))
+  loads_g = crush.loads_g(boxes)
+  List.filled_by(boxes.size, at => inspect_box(boxes, at, loads_g[at], stack.pallet, limits))
 }
 
 pub fn passes(findings: [Finding]) -> Bool {
@@ -57,15 +50,14 @@ pub fn at_fault(findings: [Finding]) -> List<Finding> {
   findings.filter(finding => not finding.faults.is_empty())
 }
 
-fn inspect_box(boxes: [Placed], at: Int, load: Int, pallet: Pallet, limits: Limits) -> Finding {
+fn inspect_box(boxes: [Placed], at: Int, load_g: Int, pallet: Pallet, limits: Limits) -> Finding {
   require 0 <= at < boxes.size
-  claim is_right(result, boxes, at, load, pallet, limits)
+  claim is_right(result, boxes, at, pallet, limits) and result.load_g == load_g
 
   Placed { box, layer, bottom } = boxes[at]
   overlaps = first_collision(boxes, at)
   support_percent = 100 * geometry.supported_area(boxes, at, pallet) / geometry.base_area(box)
   overhang_mm = geometry.overhang(box, pallet)
-  load_g = load.ceil_div(micrograms_per_gram)
 
   var faults = List<Fault>()
   if overlaps is not none { faults.push(:overlap) }
@@ -96,13 +88,12 @@ fn first_collision(boxes: [Placed], at: Int) -> Label? {
   none
 }
 
-// The finding names the box at `at`, and has a fault just when the box breaks that rule. The
-// comparisons are exact, with none of the rounding in the figures that a finding shows.
+// The finding names the box at `at`, and has a fault just when the box breaks that rule. Support is
+// compared exactly, and crush goes by the load that the finding shows.
 spec fn is_right(
   finding: Finding,
   boxes: [Placed],
   at: Int,
-  load: Int,
   pallet: Pallet,
   limits: Limits,
 ) -> Bool {
@@ -113,7 +104,8 @@ spec fn is_right(
     and finding.faults.has(:support) == (100 * geometry.held_up(boxes, at, pallet) < least_support)
     and finding.faults.has(:overhang)
       == (not geometry.is_within(box, pallet, limits.max_overhang_mm))
-    and finding.faults.has(:crush) == (load > box.max_load_g * 1_000_000)
+    and finding.faults.has(:crush) == (finding.load_g > box.max_load_g)
+    and finding.max_load_g == box.max_load_g
 }
 
 // A box that can bear its true load isn't blamed, and one that's a milligram or more over is.

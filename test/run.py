@@ -62,6 +62,17 @@ lattice = stack([
 # Every box has every fault that a first layer can, which makes the longest refusal.
 heap = stack([[box(i, x=-10_000) for i in range(1000)]])
 
+# Boxes that overlap give the middle one the most weight to divide, by the most area.
+funnel = stack([[box(i) for i in range(333)], [box(333)], [box(334 + i) for i in range(666)]])
+
+# Ten layers of 97 slats, each across the last. A 97th never divides evenly, but each slat carries
+# one slat's weight for each layer above it.
+weave = stack([
+    [box(97 * n + i, y=103 * i, length=9991, width=103) if n % 2 else
+     box(97 * n + i, x=103 * i, length=103, width=9991) for i in range(97)]
+    for n in range(10)
+])
+
 for shared in [f"sue:{LOADER}", f"lee:{SUPERVISOR}"]:
     settings = {**SETTINGS, "LOADER_TOKENS": shared}
     refused = subprocess.run([os.environ["PROGRAM"]], env=settings, capture_output=True, timeout=30)
@@ -74,6 +85,13 @@ with server() as process:
     assert [it["load_g"] for it in report["boxes"]] == [10_000_000 * (999 - i) for i in range(1000)]
     assert len(report["at_fault"]) == 899
     assert call("POST", plan + "/seal", 422)["at_fault"] == report["at_fault"]
+
+    for large, loads in [
+        (funnel, [20_030_031] * 333 + [6_660_000_000] + [0] * 666),
+        (weave, [10_000_000 * (9 - i // 97) for i in range(970)]),
+    ]:
+        report = call("GET", f"/plans/{call('POST', '/plans', 201, large)['id']}/check", 200)
+        assert [it["load_g"] for it in report["boxes"]] == loads
 
     call("PUT", plan, 200, lattice)
     report = call("GET", plan + "/check", 200)
