@@ -76,9 +76,13 @@ With lighter tins it's sealed, and stays so until Sue reopens it:
 ## What's proved, and what's tested
 **Proved,** for every stack:
 - Every box is checked, at the height where it would come to rest on the earlier layers.
-- A box gets a fault just when it breaks that rule, and a stack passes just when no box has one.
-- A box's load is what the boxes on it pass down. Each divides its weight and its load by contact area,
-  to within a picogram a share, and exactly the stack's weight reaches the bottom.
+- A box gets a `support`, `overhang` or `overlap` fault just when it breaks that rule, and a stack passes
+  just when no box has a fault.
+- A box that can bear its true load never gets a `crush` fault, and one that's over by a milligram or
+  more always does. `load_g` is the true load rounded up, with the same allowance, and exceeds
+  `max_load_g` just when there's that fault.
+- The load that's worked out for a box is what the boxes on it pass down. Each divides its weight and
+  its load by contact area, to within a picogram a share, and exactly the stack's weight reaches the bottom.
 
 **Proved of every route,** and checked again before each change is saved. These trust the library's
 store and sign-in:

@@ -1,6 +1,8 @@
 // Passes weight down a stack. Exact fractions would grow with every box, so loads are counted in
 // whole picograms, and dividing one loses nothing. That moves a load a little from its true value,
 // which `loads_g` allows for.
+part drift
+
 import ./geometry { Area, Placed }
 import ./stack { max_boxes }
 
@@ -10,16 +12,23 @@ const picograms_per_gram = 1_000_000_000_000
 // each contact, and a box touches fewer than `max_boxes` others.
 const max_drift = max_boxes * max_boxes
 
-// Returns the load on each box, rounded up to a gram. It's the least that the true load could be
-// that's rounded, so drift never adds a gram.
+// Returns the load on each box, rounded up to a gram.
 pub fn loads_g(boxes: [Placed]) -> List<Int> {
   require boxes.size <= max_boxes
   claim result.size == boxes.size
   claim every at, grams in result { is_rounded_load(grams, boxes, at) }
 
-  burdens(boxes).map(
-    burden => Int((burden.load - max_drift).div_round(picograms_per_gram, :ceiling) else never)
-  )
+  found = burdens(boxes)
+  List.filled_by(boxes.size, at => {
+    grams = whole_grams(found[at].load)
+    proof rounds_right(grams, boxes, found, at)
+    grams
+  })
+}
+
+// The most that a load could have drifted is taken off first, so that drift never adds a gram.
+fn whole_grams(load: i128) -> Int {
+  Int((load - max_drift).div_round(picograms_per_gram, :ceiling) else never)
 }
 
 // `load` is the weight on a box. `shares` is what the box passes to each one before it in the list,
@@ -77,6 +86,7 @@ fn divide(total: i128, areas: [Area]) -> List<i128> {
 
     covered += area
     due = total.mul_div(covered, whole, :floor) else panic("a share is more than the total")
+    prove is_fair_share(due - given, total, area, whole)
     shares.push(due - given)
     given = due
   }
