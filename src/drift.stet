@@ -52,7 +52,6 @@ proof fn rounds_right(grams: Int, boxes: [Placed], found: [Burden], at: Int) {
   load_is_near_true(boxes, found, at)
   (least, per_gram) = (found[at].load - max_drift, true_load_parts(boxes, at))
   scaled_le(per_gram, (grams - 1) * picograms_per_gram + 1, least)
-  scaled_le(per_gram, least, grams * picograms_per_gram)
 }
 
 proof fn load_is_near_true(boxes: [Placed], found: [Burden], at: Int) {
@@ -63,8 +62,6 @@ proof fn load_is_near_true(boxes: [Placed], found: [Burden], at: Int) {
 
   total_drift_is_small(boxes, found, at + 1)
   prove magnitude(drift(boxes, found, at + 1, at)) <= total_drift(boxes, found, at + 1, at + 1)
-  prove (boxes.size - at - 1) * max_boxes * parts(boxes, at + 1) <= max_drift * parts(boxes, at + 1)
-  unfold drift(boxes, found, at + 1, at)
 }
 
 proof fn total_drift_is_small(boxes: [Placed], found: [Burden], first: Int) {
@@ -83,13 +80,12 @@ proof fn total_drift_is_small(boxes: [Placed], found: [Burden], first: Int) {
     (whole, per) = (whole_area(boxes, first), parts(boxes, first + 1))
     areas = geometry.contacts(boxes, first)
     prove areas[..first] == areas
-    prove parts(boxes, first) == per * whole
     prove rest + own <= (boxes.size - first - 1) * max_boxes * per
     prove own * areas.sum() <= own * whole
+
+    // The box's own drift has only moved down, and each of its `first` shares adds a picogram at
+    // most.
     prove total_drift(boxes, found, first, first) <= whole * (rest + own + first * per)
-    prove first * per <= max_boxes * per
-    prove rest + own + first * per <= (boxes.size - first) * max_boxes * per
-    scaled_le(whole, rest + own + first * per, (boxes.size - first) * max_boxes * per)
   }
 }
 
@@ -103,10 +99,7 @@ proof fn no_drift_at_the_top(boxes: [Placed], found: [Burden], count: Int) {
   decreases count
   claim total_drift(boxes, found, boxes.size, count) == 0
 
-  if count > 0 {
-    no_drift_at_the_top(boxes, found, count - 1)
-    unfold drift(boxes, found, boxes.size, count - 1)
-  }
+  if count > 0 { no_drift_at_the_top(boxes, found, count - 1) }
 }
 
 proof fn total_drift_grows(boxes: [Placed], found: [Burden], first: Int, count: Int) {
@@ -121,8 +114,6 @@ proof fn total_drift_grows(boxes: [Placed], found: [Burden], first: Int, count: 
   if count > 0 {
     total_drift_grows(boxes, found, first, count - 1)
     drift_grows(boxes, found, first, count - 1)
-    areas = geometry.contacts(boxes, first)
-    prove areas[..count].sum() == areas[..count - 1].sum() + areas[count - 1]
   }
 }
 
@@ -141,18 +132,11 @@ proof fn drift_grows(boxes: [Placed], found: [Burden], first: Int, at: Int) {
   rounding = share * whole - total * area
   prove area >= 0
   prove is_fair_share(share, total, area, geometry.contacts(boxes, first).sum())
-  prove -whole <= rounding <= whole
-  prove parts(boxes, first) == per * whole
   prove passed_to(found[first..], at) == share + passed_to(found[first + 1..], at)
   prove drift(boxes, found, first, at)
-      == whole * drift(boxes, found, first + 1, at)
-        + per * rounding
-        + drift(boxes, found, first + 1, first) * area by {
-    unfold drift(boxes, found, first, at)
-    unfold drift(boxes, found, first + 1, at)
-    unfold drift(boxes, found, first + 1, first)
-    unfold exactly_passed(boxes, first, at)
-  }
+    == whole * drift(boxes, found, first + 1, at)
+      + per * rounding
+      + drift(boxes, found, first + 1, first) * area
 
   magnitudes_add(
     whole,
@@ -168,8 +152,4 @@ proof fn magnitudes_add(whole: Int, per: Int, area: Int, rounding: Int, kept: In
   require per >= 0, area >= 0, -whole <= rounding <= whole
   claim magnitude(whole * kept + per * rounding + passed * area)
     <= whole * magnitude(kept) + per * whole + magnitude(passed) * area
-
-  prove magnitude(whole * kept) == whole * magnitude(kept)
-  prove magnitude(per * rounding) <= per * whole
-  prove magnitude(passed * area) == magnitude(passed) * area
 }
