@@ -95,4 +95,4 @@ store and sign-in:
 requests are read, and replies and history entries filled in, correctly, including the boxes and figures
 that they show; and that nothing acknowledged is lost in a race, a crash or a disk fault. The proofs
 don't rule out an overflow, which would fail the request and save nothing. The largest and heaviest
-plans are tested for that, and each is checked in about 10 ms.
+plans are tested for that, and each is checked in about 15 ms.
