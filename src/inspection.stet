@@ -27,10 +27,15 @@ pub fn inspect(stack: Stack, limits: Limits) -> List<Finding> {
   }
 
   claim every at, finding in result {
+    has_true_figures(finding, geometry.place(stack), at, stack.pallet)
+  }
+
+  claim every at, finding in result {
     crush.is_rounded_load(finding.load_g, geometry.place(stack), at)
   }
 
   claim every at, finding in result { is_crush_right(finding, geometry.place(stack), at) }
+  claim every finding in result { explains_its_faults(finding, limits) }
 
   boxes = geometry.place(stack)
   loads_g = crush.loads_g(boxes)
@@ -53,6 +58,8 @@ pub fn at_fault(findings: [Finding]) -> List<Finding> {
 fn inspect_box(boxes: [Placed], at: Int, load_g: Int, pallet: Pallet, limits: Limits) -> Finding {
   require 0 <= at < boxes.size
   claim is_right(result, boxes, at, pallet, limits) and result.load_g == load_g
+  claim has_true_figures(result, boxes, at, pallet)
+  claim explains_its_faults(result, limits)
 
   Placed { box, layer, bottom } = boxes[at]
   overlaps = first_collision(boxes, at)
@@ -79,7 +86,7 @@ fn inspect_box(boxes: [Placed], at: Int, load_g: Int, pallet: Pallet, limits: Li
 
 fn first_collision(boxes: [Placed], at: Int) -> Label? {
   require 0 <= at < boxes.size
-  claim (result is not none) == is_crowded(boxes, at)
+  claim names_first_overlap(result, boxes, at)
 
   for other_at, other in boxes {
     if other_at != at and geometry.collide(boxes[at], other) { return other.box.id }
@@ -116,9 +123,44 @@ spec fn is_crush_right(finding: Finding, boxes: [Placed], at: Int) -> Bool {
   if finding.faults.has(:crush) { excess > 0 } else { 1000 * excess < per_gram }
 }
 
-spec fn is_crowded(boxes: [Placed], at: Int) -> Bool {
-  placed = boxes.get(at) else return false
+// The figures that a loader mends a pallet by. Support is rounded down, and the overhang is the
+// least margin around the pallet that would hold the box.
+spec fn has_true_figures(finding: Finding, boxes: [Placed], at: Int, pallet: Pallet) -> Bool {
+  Placed { box, layer, bottom } = boxes.get(at) else return false
+  (held, base) = (geometry.held_up(boxes, at, pallet), box.length_mm * box.width_mm)
+  finding.layer == layer
+    and finding.bottom_mm == bottom
+    and finding.support_percent * base <= 100 * held < (finding.support_percent + 1) * base
+    and finding.overhang_mm >= 0
+    and geometry.is_within(box, pallet, finding.overhang_mm)
+    and (finding.overhang_mm == 0 or not geometry.is_within(box, pallet, finding.overhang_mm - 1))
+    and names_first_overlap(finding.overlaps, boxes, at)
+}
+
+// A loader is never shown a fault beside a figure that's within its limit, or the other way round.
+spec fn explains_its_faults(finding: Finding, limits: Limits) -> Bool {
+  finding.faults.has(:overlap) == (finding.overlaps is not none)
+    and finding.faults.has(:support) == (finding.support_percent < limits.min_support_percent)
+    and finding.faults.has(:overhang) == (finding.overhang_mm > limits.max_overhang_mm)
+    and finding.faults.has(:crush) == (finding.load_g > finding.max_load_g)
+}
+
+spec fn names_first_overlap(named: Label?, boxes: [Placed], at: Int) -> Bool {
+  id = named else return not is_crowded(boxes, at)
   any other_at, other in boxes {
-    other_at != at and other.layer == placed.layer and geometry.in_common(placed.box, other.box) > 0
+    other.box.id == id
+      and overlap(boxes, at, other_at)
+      and every earlier in 0..other_at { not overlap(boxes, at, earlier) }
   }
+}
+
+spec fn is_crowded(boxes: [Placed], at: Int) -> Bool {
+  any other_at in 0..boxes.size { overlap(boxes, at, other_at) }
+}
+
+// Two different boxes of one layer take up some of the same space.
+spec fn overlap(boxes: [Placed], at: Int, other_at: Int) -> Bool {
+  placed = boxes.get(at) else return false
+  other = boxes.get(other_at) else return false
+  other_at != at and other.layer == placed.layer and geometry.in_common(placed.box, other.box) > 0
 }

@@ -133,8 +133,9 @@ fn compare(stack: Stack, limits: Limits) {
     (found, base) = (findings[at], squares(box))
     expect found.id == box.id and found.layer == layer and found.bottom_mm == top - box.height_mm
 
-    clashes = model.any(other => other.layer == layer and clash(box, other.box))
-    expect found.faults.has(Fault.overlap) == clashes
+    clashing = model.first_where(other => other.layer == layer and clash(box, other.box))
+    expect found.faults.has(Fault.overlap) == (clashing is not none)
+    expect found.overlaps == clashing?.box.id
 
     held = if layer == 1 { base.count(square => is_near_deck(square, 0)) } else { rests_on.size }
     expect found.support_percent == held * 100 / base.size
