@@ -12,9 +12,13 @@ const picograms_per_gram = 1_000_000_000_000
 // each contact, and a box touches fewer than `max_boxes` others.
 const max_drift = max_boxes * max_boxes
 
+// The most that a box can weigh, in picograms.
+const heaviest: i128 = 10_000_000 * picograms_per_gram
+
 // Returns the load on each box, rounded up to a gram.
 pub fn loads_g(boxes: [Placed]) -> List<Int> {
   require boxes.size <= max_boxes
+  claim never panics
   claim result.size == boxes.size
   claim every at, grams in result { is_rounded_load(grams, boxes, at) }
 
@@ -38,7 +42,10 @@ data Burden { load: i128, shares: List<i128> }
 // Returns a burden for each box. It works from the top down, so that a box has all of its load
 // before it passes any on.
 fn burdens(boxes: [Placed]) -> List<Burden> {
+  require boxes.size <= max_boxes
+  claim never panics
   claim result.size == boxes.size
+  claim every burden in result { 0 <= burden.load <= boxes.size * heaviest }
 
   // A box's load is just what the boxes above pass to it, and it passes on that and its own weight.
   claim every at in 0..boxes.size { result[at].load == passed_to(result[at + 1..], at) }
@@ -53,6 +60,18 @@ fn burdens(boxes: [Placed]) -> List<Burden> {
       is_divided(found[i].load + weight(boxes[i]), geometry.contacts(boxes, i), found[i].shares)
     }
 
+    invariant every i in at..boxes.size { found[i].shares.size == i }
+    invariant every burden in found { 0 <= burden.load <= boxes.size * heaviest }
+    invariant every burden in found {
+      every share in burden.shares { share >= 0 }
+    }
+
+    // No more is on its way down than the boxes so far weigh.
+    invariant passed_below(found[at..], at) <= (boxes.size - at) * heaviest
+
+    proof one_more_below(found[at + 1..], at)
+    prove passed_below(found[at + 1..], at) >= 0
+    prove 0 <= passed_to(found[at + 1..], at) <= (boxes.size - at - 1) * heaviest
     load = found[at + 1..].sum(upper => upper.shares[at])
     total = load + i128(boxes[at].box.weight_g) * picograms_per_gram
     found[at] = Burden { load, shares: divide(total, geometry.contact_areas(boxes, at)) }
@@ -64,9 +83,11 @@ fn burdens(boxes: [Placed]) -> List<Burden> {
 // Divides `total` in proportion to the areas. It rounds the running total and not each share, so
 // what one share loses the next one gains. With no area at all, every share is 0.
 fn divide(total: i128, areas: [Area]) -> List<i128> {
-  require total >= 0
+  require total >= 0, areas.size <= max_boxes
+  claim never panics
   claim is_divided(total, areas, result)
 
+  proof sum_bounds(areas, area => area, 0, 100_000_000)
   whole = areas.sum()
   var shares = List<i128>(), covered = 0, given: i128 = 0
   for at, area in areas {
@@ -153,6 +174,7 @@ spec fn is_divided(total: Int, areas: [Int], shares: [Int]) -> Bool {
 // No weight is lost or counted twice: all that reaches the boxes that rest on no other box, with
 // their own weight, is what the whole stack weighs.
 pub proof fn all_weight_reaches_the_bottom(boxes: [Placed]) {
+  require boxes.size <= max_boxes
   claim weight_at_bottom(boxes, burdens(boxes), 0) == boxes.sum(placed => weight(placed))
 
   found = burdens(boxes)

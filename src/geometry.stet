@@ -2,13 +2,16 @@
 //
 // Boxes are rigid and may be of any height. Each one is lowered until it meets the highest box
 // beneath it from an earlier layer, and it touches only the boxes whose tops are at that height.
-import ./stack { Carton, Layer, Length, Pallet, Position, Stack }
+import ./stack { Carton, Layer, Length, Pallet, Position, Stack, max_boxes }
 
 // In square millimetres.
 pub type Area = Int where 0 <= it <= 100_000_000
 
-// Layers are numbered from 1, and `bottom` is the height above the deck.
-pub data Placed { box: Carton, layer: Int, bottom: Int }
+// Above the deck. No box is higher than a tower of all the others.
+type Elevation = Int where 0 <= it <= 10_000 * max_boxes
+
+// Layers are numbered from 1.
+pub data Placed { box: Carton, layer: Int, bottom: Elevation }
 
 pub fn Placed.top(self) -> Int { @bottom + @box.height_mm }
 
@@ -50,6 +53,9 @@ pub fn overhang(box: Carton, pallet: Pallet) -> Int {
 // Returns the boxes in the order that they're listed, so each comes after all those that it rests
 // on.
 pub fn place(stack: Stack) -> List<Placed> {
+  claim never panics
+  claim result.size <= max_boxes
+
   // Every box is there once, with its layer's number.
   claim result.map(it => (it.box, it.layer)) == listed(stack.layers)
   claim every at, it in result { has_settled(result[..at], it.box, it.layer, it.bottom) }
@@ -57,11 +63,17 @@ pub fn place(stack: Stack) -> List<Placed> {
   var placed = List<Placed>()
   for index, layer in stack.layers {
     invariant placed.map(it => (it.box, it.layer)) == listed(stack.layers[..index])
+    invariant placed.size == stack.layers[..index].sum(it => it.boxes.size)
+    invariant every it in placed { it.bottom <= 10_000 * placed.size }
 
     for done, box in layer.boxes {
       invariant placed.map(it => (it.box, it.layer))
         == listed(stack.layers[..index]) + layer.boxes[..done].map(it => (it, index + 1))
 
+      invariant placed.size == stack.layers[..index].sum(it => it.boxes.size) + done
+      invariant every it in placed { it.bottom <= 10_000 * placed.size }
+
+      prove placed.size < max_boxes
       placed.push(Placed { box, layer: index + 1, bottom: resting_height(placed, box, index + 1) })
     }
   }
@@ -102,10 +114,13 @@ fn contact_area(upper: Placed, lower: Placed) -> Area {
 // Only the first layer stands on the deck. A later box with no box beneath it has no support, since
 // the plan then has it in mid-air.
 pub fn supported_area(boxes: [Placed], at: Int, pallet: Pallet) -> Int {
-  require 0 <= at < boxes.size
+  require 0 <= at < boxes.size <= max_boxes
+  claim never panics
   claim result == held_up(boxes, at, pallet)
+  claim 0 <= result <= 100_000_000 * boxes.size
 
   if boxes[at].layer == 1 { return area_over_deck(boxes[at].box, pallet) }
+  proof sum_bounds(contact_areas(boxes, at), area => area, 0, 100_000_000)
   contact_areas(boxes, at).sum(area => area)
 }
 

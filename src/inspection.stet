@@ -3,7 +3,7 @@ import json { Json }
 import ./crush
 import ./geometry { Placed }
 import ./limits { Limits }
-import ./stack { Label, Pallet, Stack }
+import ./stack { Label, Pallet, Stack, max_boxes }
 
 pub type Fault = overlap | support | overhang | crush
 
@@ -21,6 +21,9 @@ pub data Finding is Json {
 
 // Returns a finding for each box, in the order that they're listed.
 pub fn inspect(stack: Stack, limits: Limits) -> List<Finding> {
+  // No stack that can be stored makes a figure overflow.
+  claim never panics
+  claim terminates
   claim result.size == geometry.place(stack).size
   claim every at, finding in result {
     is_right(finding, geometry.place(stack), at, stack.pallet, limits)
@@ -56,7 +59,8 @@ pub fn at_fault(findings: [Finding]) -> List<Finding> {
 }
 
 fn inspect_box(boxes: [Placed], at: Int, load_g: Int, pallet: Pallet, limits: Limits) -> Finding {
-  require 0 <= at < boxes.size
+  require 0 <= at < boxes.size <= max_boxes
+  claim never panics
   claim is_right(result, boxes, at, pallet, limits) and result.load_g == load_g
   claim has_true_figures(result, boxes, at, pallet)
   claim explains_its_faults(result, limits)

@@ -6,6 +6,8 @@
 // - A box's fault is missed, or a sound box is blamed. See the claims on `inspection.inspect`.
 // - Rounding blames a box that can bear its true load, or passes one that's a milligram over. See
 //   `inspection.is_crush_right`, and drift.stet for why.
+// - A finding shows a wrong figure, or a figure overflows. See `inspection.has_true_figures`, and
+//   `never panics` on `inspect`.
 // - Weight is lost or counted twice. See `crush.all_weight_reaches_the_bottom`.
 // - A plan that fails its check is sealed, or a sealed plan changes. `State.rules` refuses these
 //   and those below, whichever route tries.
