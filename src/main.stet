@@ -12,7 +12,7 @@
 // - A plan that fails its check is sealed, or a sealed plan changes. `State.rules` refuses these
 //   and those below, whichever route tries.
 // - A loader reopens a plan or sets the limits.
-// - A change goes unrecorded, or the record is rewritten.
+// - A change goes unrecorded, or the record is false or rewritten.
 
 import cores
 import settings

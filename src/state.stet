@@ -38,6 +38,22 @@ pub type Action =
 // `revision` is the plan's once the action is done.
 pub data Event { at: Moment, by: Text, revision: Int, action: Action }
 
+// Whether this is what happened to a plan that went from `earlier` to `changed`.
+fn Event.tells_of(self, earlier: Plan?, changed: Plan?) -> Bool {
+  plan = changed else return false
+  if plan.revision != @revision { return false }
+  was = earlier else return @action is :created and plan.revision == 1 and plan.seal is none
+
+  match @action {
+    :created => false
+    :revised => was.seal is none and plan.seal is none and was.revision.checked_add(1) == @revision
+    :refused(_, _) => was.seal is none and plan == was
+    :sealed(limits) => was.seal is none
+      and plan == Plan { ..was, seal: Seal { at: @at, by: @by, limits } }
+    :reopened(_) => was.seal is not none and plan == Plan { ..was, seal: none }
+  }
+}
+
 pub data LimitChange { at: Moment, by: Text, limits: Limits }
 
 pub type State {
@@ -116,11 +132,11 @@ pub State is saved_state.Stored {
     kept_reopening = tx.keeps_rule("only a supervisor reopens a plan", may_reopen)
     proved require kept_reopening
 
-    is_recorded = plans.all_changes(before.plans, (id, _, changed) => {
+    is_recorded = plans.all_changes(before.plans, (id, earlier, changed) => {
       history.get((id, before.history.count_under(id))) is some(event)
         and event.by == tx.user_id
         and event.at == tx.now
-        and changed?.revision == some(event.revision)
+        and event.tells_of(earlier, changed)
     })
 
     kept_recording = tx.keeps_rule("each change to a plan is recorded", is_recorded)
@@ -129,5 +145,17 @@ pub State is saved_state.Stored {
     is_history_fixed = history.all_old_rows(before.history, _ => false)
     kept_history = tx.keeps_rule("the history never changes", is_history_fixed)
     proved require kept_history
+
+    // A change adds at most one event to a plan's history, at its end.
+    are_events_true = history.all_changes(before.history, ((id, number), _, added) => {
+      event = added else return true
+      number == before.history.count_under(id)
+        and event.by == tx.user_id
+        and event.at == tx.now
+        and event.tells_of(before.plans.get(id), plans.get(id))
+    })
+
+    kept_events = tx.keeps_rule("each event says what happened", are_events_true)
+    proved require kept_events
   }
 }

@@ -131,3 +131,116 @@ test "only a supervisor reopens a plan" {
   expect broken_rule(with_sealed_plan(), loader_role, state => reopen(edit state)) == rule
   expect broken_rule(with_sealed_plan(), supervisor_role, state => reopen(edit state)) == ""
 }
+
+// What can happen to plan "p".
+type Deed = created | revised | refused | sealed | reopened
+
+fn state_before(deed: Deed) -> State {
+  match deed {
+    :created => State {}
+    :revised | :sealed => with_plan(sound_stack())
+    :refused => with_plan(staggered_stack())
+    :reopened => with_sealed_plan()
+  }
+}
+
+fn do_unrecorded(edit state: State, deed: Deed) {
+  match deed {
+    :created => {
+      state.plans.insert("p", Plan { reference: "order 17", revision: 1 })
+      state.stacks.insert(("p", 1), sound_stack())
+    }
+    :revised => add_revision(edit state)
+    :refused => {}
+    :sealed => _ = state.plans.update("p", plan => {
+      plan.seal = Seal { at: Moment.epoch(), by: "ann", limits: strictest }
+    })
+    :reopened => _ = state.plans.update("p", plan => { plan.seal = none })
+  }
+}
+
+fn action_for(deed: Deed) -> Action {
+  match deed {
+    :created => :created
+    :revised => :revised
+    :refused =>
+      :refused(strictest, inspection.at_fault(inspection.inspect(staggered_stack(), strictest)))
+    :sealed => :sealed(strictest)
+    :reopened => :reopened("a box is torn")
+  }
+}
+
+fn true_event(deed: Deed) -> Event {
+  revision = if deed is :revised { 2 } else { 1 }
+  Event { at: Moment.epoch(), by: "ann", revision, action: action_for(deed) }
+}
+
+// Does the deed, and records it with this event.
+fn rule_broken_by(deed: Deed, event: Event) -> Text {
+  broken_rule(state_before(deed), supervisor_role, state => {
+    do_unrecorded(edit state, deed)
+    state.history.insert(("p", state.history.count_under("p")), event)
+  })
+}
+
+// A refusal leaves the plan as it was, so only the rule about events sees it.
+fn rule_for_false_event(deed: Deed) -> Text {
+  if deed is :refused {
+    "each event says what happened"
+  } else {
+    "each change to a plan is recorded"
+  }
+}
+
+test "one action can't be recorded as another" {
+  (deed, told) = (each(Deed.all), each(Deed.all))
+  expect rule_broken_by(deed, Event { ..true_event(deed), action: action_for(told) })
+    == if told == deed { "" } else { rule_for_false_event(deed) }
+}
+
+test "an event can't have the wrong person, time or revision" {
+  deed = each(Deed.all)
+  event = true_event(deed)
+  for false_event in [
+    Event { ..event, by: "bo" },
+    Event { ..event, at: event.at + 1ms },
+    Event { ..event, revision: event.revision + 1 },
+  ] {
+    expect rule_broken_by(deed, false_event) == rule_for_false_event(deed)
+  }
+}
+
+test "an event can't be made up, or put anywhere but at the end" {
+  (rule, deed) = ("each event says what happened", each(Deed.all))
+  for before in [State {}, with_sealed_plan()] {
+    expect broken_rule(
+      before,
+      supervisor_role,
+      state => record(edit state, "ann", 1, action_for(deed)),
+    ) == rule
+  }
+
+  expect broken_rule(state_before(:refused), loader_role, state => {
+    state.history.insert(("p", each(-1, 1)), true_event(:refused))
+  }) == rule
+}
+
+test "a seal has the person, time and limits of its event" {
+  rule = "each change to a plan is recorded"
+  expect rule_broken_by(:sealed, Event { ..true_event(:sealed), action: :sealed(relaxed) }) == rule
+  for (at, by) in [(Moment.epoch(), "bo"), (Moment.epoch() + 1ms, "ann")] {
+    expect broken_rule(state_before(:sealed), loader_role, state => {
+      record(edit state, "ann", 1, :sealed(strictest))
+      _ = state.plans.update("p", plan => { plan.seal = Seal { at, by, limits: strictest } })
+    }) == rule
+  }
+}
+
+test "a plan can't go back to an earlier revision" {
+  var before = with_plan(sound_stack())
+  add_revision(edit before)
+  expect broken_rule(before, loader_role, state => {
+    _ = state.plans.update("p", plan => { plan.revision = 1 })
+    record(edit state, "ann", 1, :revised)
+  }) == "each change to a plan is recorded"
+}
