@@ -55,6 +55,9 @@ pub fn at_fault(findings: [Finding]) -> List<Finding> {
   claim every finding in findings { result.has(finding) == (finding.faults.size > 0) }
   claim every finding in result { findings.has(finding) }
 
+  // Each is there once, and they stay in order.
+  claim result == findings.filter(finding => finding.faults.size > 0)
+
   findings.filter(finding => not finding.faults.is_empty())
 }
 

@@ -157,5 +157,27 @@ pub State is saved_state.Stored {
 
     kept_events = tx.keeps_rule("each event says what happened", are_events_true)
     proved require kept_events
+
+    // This one is only proved, since testing it would inspect each refused stack a second time.
+    if not tx.skips_proof {
+      proved require are_refusals_earned(before, after)
+    }
   }
+}
+
+spec fn are_refusals_earned(before: State, after: State) -> Bool {
+  every id: Text, number: Int {
+    if before.history.row((id, number)) is none
+        and after.history.row((id, number)) is some(event)
+        and event.action is :refused(limits, at_fault) {
+      limits == after.limits
+        and after.stacks.row((id, event.revision)) is some(stack)
+        and is_earned_refusal(at_fault, stack, limits)
+    }
+  }
+}
+
+// The stack fails, and these are just its boxes at fault, with their figures.
+fn is_earned_refusal(at_fault: [Finding], stack: Stack, limits: Limits) -> Bool {
+  not at_fault.is_empty() and at_fault == inspection.at_fault(inspection.inspect(stack, limits))
 }

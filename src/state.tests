@@ -244,3 +244,15 @@ test "a plan can't go back to an earlier revision" {
     record(edit state, "ann", 1, :revised)
   }) == "each change to a plan is recorded"
 }
+
+test "a refusal has to name just the boxes at fault" {
+  // The floor box is sound, and each of the others has too little support.
+  stack = stack_of([[box("floor", 0, 400)], [box("a", -300, 400), box("b", 300, 400)]])
+  [floor, a, b] = inspection.inspect(stack, strictest) else panic("there are three boxes")
+  expect is_earned_refusal([a, b], stack, strictest)
+  expect not is_earned_refusal([a], stack, strictest)
+  expect not is_earned_refusal([floor, a, b], stack, strictest)
+  expect not is_earned_refusal([a, a, b], stack, strictest)
+  expect not is_earned_refusal([a, Finding { ..b, support_percent: 99 }], stack, strictest)
+  expect not is_earned_refusal([], sound_stack(), strictest)
+}
