@@ -93,6 +93,16 @@ pub State is saved_state.Stored {
       tx.keeps_rule("each change to the limits is recorded for good", are_limits_recorded)
     proved require kept_limit_changes
 
+    are_limit_changes_true = limit_changes.all_changes(before.limit_changes, (number, _, added) => {
+      is_supervisor
+        and number == before.limit_changes.size()
+        and added == some(LimitChange { at: tx.now, by: tx.user_id, limits })
+    })
+
+    kept_true_limit_changes =
+      tx.keeps_rule("each record of the limits says what happened", are_limit_changes_true)
+    proved require kept_true_limit_changes
+
     are_stacks_fixed = stacks.all_old_rows(before.stacks, _ => false)
     kept_stacks = tx.keeps_rule("a saved revision never changes", are_stacks_fixed)
     proved require kept_stacks
@@ -105,6 +115,17 @@ pub State is saved_state.Stored {
 
     kept_plans = tx.keeps_rule("a plan is never removed, and its revision is saved", has_stack)
     proved require kept_plans
+
+    // So a revision can't be saved unrecorded, and the list shows the reference that the stack has.
+    are_stacks_in_force = stacks.all_changes(before.stacks, ((id, revision), _, added) => {
+      stack = added else return true
+      plans.get(id) is some(plan)
+        and plan.revision == revision
+        and plan.reference == stack.reference
+    })
+
+    kept_new_stacks = tx.keeps_rule("a new revision becomes its plan's own", are_stacks_in_force)
+    proved require kept_new_stacks
 
     seals_are_earned = plans.all_changes(before.plans, (id, _, changed) => {
       plan = changed else return true

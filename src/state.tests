@@ -25,7 +25,22 @@ test "a saved revision never changes" {
   rule = "a saved revision never changes"
   expect broken_rule(before, supervisor_role, state => state.stacks.put(("p", 1), other)) == rule
   expect broken_rule(before, supervisor_role, state => state.stacks.remove(("p", 1))) == rule
-  expect broken_rule(before, supervisor_role, state => state.stacks.put(("p", 2), other)) == ""
+}
+
+test "a new revision becomes its plan's own" {
+  before = with_plan(sound_stack())
+  rule = "a new revision becomes its plan's own"
+  for key in [("p", 2), ("other", 1)] {
+    expect broken_rule(before, loader_role, state => state.stacks.put(key, sound_stack())) == rule
+  }
+
+  for (reference, expected) in [("order 17", ""), ("order 18", rule)] {
+    expect broken_rule(before, loader_role, state => {
+      state.stacks.put(("p", 2), sound_stack())
+      state.plans.put("p", Plan { reference, revision: 2 })
+      record(edit state, "ann", 2, :revised)
+    }) == expected
+  }
 }
 
 test "a plan is never removed, and its revision is saved" {
@@ -58,6 +73,21 @@ test "each change to the limits is recorded for good" {
   var before = State {}
   relax_limits(edit before, "ann")
   expect broken_rule(before, supervisor_role, state => state.limit_changes.remove(0)) == rule
+}
+
+test "each record of the limits says what happened" {
+  rule = "each record of the limits says what happened"
+  change = LimitChange { at: Moment.epoch(), by: "ann", limits: strictest }
+  for (role, number, added, expected) in [
+    (supervisor_role, 0, change, ""),
+    (loader_role, 0, change, rule),
+    (supervisor_role, 1, change, rule),
+    (supervisor_role, 0, LimitChange { ..change, by: "bo" }, rule),
+    (supervisor_role, 0, LimitChange { ..change, at: change.at + 1ms }, rule),
+    (supervisor_role, 0, LimitChange { ..change, limits: relaxed }, rule),
+  ] {
+    expect broken_rule(State {}, role, state => state.limit_changes.put(number, added)) == expected
+  }
 }
 
 fn record(edit state: State, by: Str, revision: Int, action: Action) {
