@@ -11,9 +11,10 @@
 // - Weight is lost or counted twice. See `crush.all_weight_reaches_the_bottom`.
 // - A plan that fails its check is sealed, or a sealed plan changes. `State.rules` refuses these
 //   and those below, whichever route tries.
-// - A refusal leaves out a box at fault, or names another.
+// - A recorded refusal leaves out a box at fault, or names another.
 // - A loader reopens a plan or sets the limits.
 // - A change goes unrecorded, or the record is false or rewritten.
+// - A plan that passes is refused, or a refusal goes unrecorded. See the claims on `plans.seal`.
 
 import cores
 import settings

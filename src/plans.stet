@@ -14,6 +14,8 @@ pub fn current_stack(state: State, id: Str, plan: Plan) -> Stack {
 
 // Returns the new plan's id.
 pub fn create(edit state: State, edit tx: Tx, stack: Stack) -> Text {
+  claim succeeds and stack_of(state, result) == some(stack)
+
   id = tx.new_id()
   state.plans.insert(id, Plan { reference: stack.reference, revision: 1 })
   state.stacks.insert((id, 1), stack)
@@ -22,6 +24,10 @@ pub fn create(edit state: State, edit tx: Tx, stack: Stack) -> Text {
 }
 
 pub fn revise(edit state: State, tx: Tx, id: Str, seen_revision: Int?, stack: Stack) {
+  claim succeeds == may_change(old state, id, seen_revision)
+  claim if succeeds { stack_of(state, id) == some(stack) }
+  claim state.plans.differs_only_at((old state).plans, id)
+
   revision = find_to_change(state, id, seen_revision).revision + 1
   state.plans.put(id, Plan { reference: stack.reference, revision })
   state.stacks.insert((id, revision), stack)
@@ -32,6 +38,28 @@ pub type Verdict = sealed | refused(List<Finding>)
 
 // Seals the plan if it passes. Otherwise it stays open, and the verdict has the boxes at fault.
 pub fn seal(edit state: State, tx: Tx, id: Str, seen_revision: Int?) -> Verdict {
+  claim succeeds == may_change(old state, id, seen_revision)
+  claim state.plans.differs_only_at((old state).plans, id)
+  claim state.limits == (old state).limits
+
+  // The verdict is the inspection's, so a plan that passes is never refused.
+  claim if succeeds {
+    stack_of(old state, id) is some(stack) and match result {
+      :sealed => inspection.passes(inspection.inspect(stack, state.limits))
+      :refused(at_fault) => not at_fault.is_empty()
+        and at_fault == inspection.at_fault(inspection.inspect(stack, state.limits))
+    }
+  }
+
+  // Either way it's carried out, and recorded.
+  claim if succeeds { is_sealed(state, id) == (result is :sealed) }
+  claim if succeeds {
+    added_action(old state, state, id) == some(match result {
+      :sealed => Action.sealed(state.limits)
+      :refused(at_fault) => Action.refused(state.limits, at_fault)
+    })
+  }
+
   plan = find_to_change(state, id, seen_revision)
   findings = inspection.inspect(current_stack(state, id, plan), state.limits)
   if not inspection.passes(findings) {
@@ -50,6 +78,12 @@ pub fn seal(edit state: State, tx: Tx, id: Str, seen_revision: Int?) -> Verdict 
 }
 
 pub fn reopen(edit state: State, tx: Tx, id: Str, reason: Reason) {
+  claim succeeds == is_sealed(old state, id)
+  claim state.plans.differs_only_at((old state).plans, id)
+  claim if succeeds {
+    not is_sealed(state, id) and added_action(old state, state, id) == some(Action.reopened(reason))
+  }
+
   plan = find(state, id)
   if plan.seal is none {
     fail error.conflict("the plan isn't sealed", code: "not_sealed")
@@ -73,4 +107,24 @@ fn find_to_change(state: State, id: Str, seen_revision: Int?) -> Plan {
 fn record(edit state: State, tx: Tx, id: Str, revision: Int, take action: Action) {
   event = Event { at: tx.now, by: tx.user_id, revision, action }
   state.history.insert((id, state.history.count_under(id)), event)
+}
+
+// The plan exists, it's open, and it's at the revision that the caller saw, if they named one.
+pub spec fn may_change(state: State, id: Str, seen_revision: Int?) -> Bool {
+  plan = state.plans.row(id) else return false
+  plan.seal is none and (seen_revision is none or seen_revision == some(plan.revision))
+}
+
+pub spec fn is_sealed(state: State, id: Str) -> Bool {
+  state.plans.row(id) is some(plan) and plan.seal is not none
+}
+
+pub spec fn stack_of(state: State, id: Str) -> Stack? {
+  plan = try state.plans.row(id)
+  state.stacks.row((id, plan.revision))
+}
+
+// What a change put at the end of the plan's history.
+pub spec fn added_action(before: State, after: State, id: Str) -> Action? {
+  after.history.row((id, before.history.count_in(:under(id))))?.action
 }
