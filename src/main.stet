@@ -15,6 +15,7 @@
 // - A loader reopens a plan or sets the limits.
 // - A change goes unrecorded, or the record is false or rewritten.
 // - A plan that passes is refused, or a refusal goes unrecorded. See the claims on `plans.seal`.
+// - A seal's reply differs from what was recorded. See `plan_routes.try_to_seal`.
 
 import cores
 import settings
@@ -27,7 +28,11 @@ import ./access { Roster }
 import ./history_routes
 import ./limit_routes
 import ./plan_routes
+import ./plans
 import ./state { database }
+
+// Sealing has one way in, which is proved to keep a refusal and to reply with it.
+claim never uses plans.seal except [plan_routes.try_to_seal]
 
 fn add_routes(edit router: http.Router<Text>) {
   limit_routes.add_routes(edit router)

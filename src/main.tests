@@ -5,7 +5,7 @@ import server/access_test { Customer }
 import server/request_search
 import server/scenarios { Reply, TestClient, anonymous, as_user, power_loss, start }
 import ./samples { box, interlocked_stack, sound_stack, stack_of, staggered_stack }
-import ./stack { Stack }
+import ./stack { Carton, Stack }
 
 const tokens: List<Text> = [
   "LOADER_TOKENS=lee:lee-0123456789abcdef,liz:liz-0123456789abcdef",
@@ -147,6 +147,40 @@ test "a plan is refused until it's mended, and once it's sealed nobody can chang
       for reply in [client.put(plan, json.encode(sound_stack())), client.post("{plan}/seal", "")] {
         expect reply.status() == 409 and reply.text_at("error") == "sealed"
       }
+    }
+  })
+}
+
+test "a refusal, its event and a check all show each box at fault with its figures" with scenarios {
+  with_server(() => {
+    weak = Carton { ..box("weak", 0, 400), max_load_g: 9_999 }
+    plan = add_plan(stack_of([
+      [weak, box("sound", 400, 100), box("left", 600, 200), box("right", 700, 200)],
+      [box("out", -150, 400)],
+    ]))
+
+    _ = person("sue").put("/limits", limits_json(70, 25))
+    at_fault = [
+      `{"id":"weak","layer":1,"faults":["crush"],"bottom_mm":0,`
+        + `"support_percent":100,"overhang_mm":0,"load_g":10000,"max_load_g":9999}`,
+      `{"id":"left","layer":1,"faults":["overlap"],"overlaps":"right","bottom_mm":0,`
+        + `"support_percent":100,"overhang_mm":0,"load_g":0,"max_load_g":1000000}`,
+      `{"id":"right","layer":1,"faults":["overlap"],"overlaps":"left","bottom_mm":0,`
+        + `"support_percent":100,"overhang_mm":0,"load_g":0,"max_load_g":1000000}`,
+      `{"id":"out","layer":2,"faults":["support","overhang"],"bottom_mm":100,`
+        + `"support_percent":62,"overhang_mm":150,"load_g":0,"max_load_g":1000000}`,
+    ]
+
+    lee = person("lee")
+    refusal = lee.post("{plan}/seal", "")
+    expect refusal.status() == 422 and refusal.text_at("message") == "the plan has 4 boxes at fault"
+    for (reply, path) in [
+      (refusal, ""),
+      (lee.get("{plan}/history"), "items.1."),
+      (lee.get("{plan}/check"), ""),
+    ] {
+      expect reply.json_at("{path}at_fault") == "[{at_fault.join(",")}]"
+      expect reply.json_at("{path}limits") == limits_json(70, 25)
     }
   })
 }

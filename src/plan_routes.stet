@@ -2,6 +2,7 @@
 import error
 import json { Json }
 import server/http { Created, Reply, Request, Response, SignedIn }
+import server/saved_state { Tx }
 import server/verbs { Verbs }
 import ./access { Supervisor }
 import ./inspection { Finding }
@@ -125,19 +126,52 @@ const saved_refusal = 202
 
 // A plan that fails gets 422, so that a client that only looks at the status won't ship it.
 fn seal(caller: SignedIn<Text>, request: Request, id: Str, seen: Seen) -> Response {
-  response = database.write(request, caller, (state, tx) => {
-    match plans.seal(edit state, tx, id, seen.revision) {
-      :sealed => http.json_of(200, view_of(state, id))
-      :refused(at_fault) => {
-        message = "the plan has {at_fault.size.with_noun("box", "boxes")} at fault"
-        refusal = Refusal { error: "unsafe_stack", message, limits: state.limits, at_fault }
-        http.json_of(saved_refusal, refusal)
-      }
+  claim if succeeds {
+    any saved_state.Database<State>.write returned saved {
+      result.bytes() == saved.bytes()
+        and result.status == if saved.status == saved_refusal { 422 } else { saved.status }
     }
-  })
+  }
 
+  response = database.write(request, caller, (state, tx) => try_to_seal(edit state, tx, id, seen))
   if response.status != saved_refusal { return response }
   http.json(422, response.bytes()?.utf8() else panic("a refusal has no body"))
+}
+
+fn try_to_seal(edit state: State, tx: Tx, id: Str, seen: Seen) -> Response {
+  claim succeeds == plans.may_change(old state, id, seen.revision)
+
+  // The store keeps the change, whichever the verdict is.
+  claim if succeeds { 200 <= result.status < 300 }
+
+  // The reply says what was recorded, which `State.rules` shows to be true.
+  claim if succeeds {
+    match plans.added_action(old state, state, id) {
+      some(:sealed(_)) => result.status == 200
+      some(:refused(limits, at_fault)) =>
+        result.status == saved_refusal and names(result, limits, at_fault)
+      else => false
+    }
+  }
+
+  match plans.seal(edit state, tx, id, seen.revision) {
+    :sealed => http.json_of(200, view_of(state, id))
+    :refused(at_fault) => refuse(state.limits, at_fault)
+  }
+}
+
+fn refuse(limits: Limits, at_fault: List<Finding>) -> Response {
+  claim result.status == saved_refusal and names(result, limits, at_fault)
+
+  message = "the plan has {at_fault.size.with_noun("box", "boxes")} at fault"
+  http.json_of(saved_refusal, Refusal { error: "unsafe_stack", message, limits, at_fault })
+}
+
+// The body is the JSON of a refusal with these limits and findings.
+spec fn names(response: Response, limits: Limits, at_fault: [Finding]) -> Bool {
+  response.bytes() is some(body) and any refusal: Refusal {
+    json.spells(body, refusal) and refusal.limits == limits and refusal.at_fault == at_fault
+  }
 }
 
 data Reopening is Json { reason: Reason }
