@@ -104,17 +104,28 @@ data Report is Json {
 
 // Checks the plan against today's limits, and changes nothing.
 fn check_plan(_: SignedIn<Text>, request: Request, id: Str) -> Report {
-  database.read(request, state => {
-    plan = plans.find(state, id)
-    findings = inspection.inspect(plans.current_stack(state, id, plan), state.limits)
-    Report {
-      revision: plan.revision,
-      passes: inspection.passes(findings),
-      limits: state.limits,
-      at_fault: inspection.at_fault(findings),
-      boxes: findings,
-    }
-  })
+  database.read(request, state => report(state, id))
+}
+
+fn report(state: State, id: Str) -> Report {
+  // It agrees with what `plans.seal` would decide.
+  claim if succeeds {
+    plans.stack_of(state, id) is some(stack)
+      and result.limits == state.limits
+      and result.boxes == inspection.inspect(stack, state.limits)
+      and result.at_fault == inspection.at_fault(result.boxes)
+      and result.passes == result.at_fault.is_empty()
+  }
+
+  plan = plans.find(state, id)
+  findings = inspection.inspect(plans.current_stack(state, id, plan), state.limits)
+  Report {
+    revision: plan.revision,
+    passes: inspection.passes(findings),
+    limits: state.limits,
+    at_fault: inspection.at_fault(findings),
+    boxes: findings,
+  }
 }
 
 // This begins as every other error does.
