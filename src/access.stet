@@ -25,9 +25,21 @@ pub fn Roster.from_settings() -> Roster {
 }
 
 pub fn Roster.sign_in(self, request: http.SignInRequest) -> auth.SignIn<Text> {
+  // A caller has the name and the role of the list that their token was found in.
+  claim if result is :known(caller) {
+    (caller.role == supervisor_role and is_listed(caller.caller_id, @supervisors))
+      or (caller.role == loader_role and is_listed(caller.caller_id, @loaders))
+  }
+
   if auth.verify_token(request.bearer(), @supervisors) is some(proof) {
     return auth.by_proof(proof, supervisor_role)
   }
 
   auth.by_proof(auth.verify_token(request.bearer(), @loaders), loader_role)
+}
+
+spec fn is_listed(name: Str, list: config.Tokens) -> Bool {
+  any auth.verify_token(_, tokens) returned some(proof) {
+    identical(tokens, list) and proof.id == name
+  }
 }

@@ -59,6 +59,9 @@ pub fn place(stack: Stack) -> List<Placed> {
   // Every box is there once, with its layer's number.
   claim result.map(it => (it.box, it.layer)) == listed(stack.layers)
   claim every at, it in result { has_settled(result[..at], it.box, it.layer, it.bottom) }
+  claim every at, it in result {
+    it.layer >= 1 and every earlier in result[..at] { earlier.layer <= it.layer }
+  }
 
   var placed = List<Placed>()
   for index, layer in stack.layers {

@@ -61,6 +61,33 @@ pub fn at_fault(findings: [Finding]) -> List<Finding> {
   findings.filter(finding => not finding.faults.is_empty())
 }
 
+// No weight hangs in the air on a pallet that passes, however lax the limits are: a box is either
+// in the first layer and over the deck, or it rests on a box that's checked for its weight.
+pub proof fn nothing_floats(stack: Stack, limits: Limits) {
+  claim if passes(inspect(stack, limits)) {
+    every at, placed in geometry.place(stack) {
+      if placed.layer == 1 {
+        placed.bottom == 0 and geometry.held_up(geometry.place(stack), at, stack.pallet) > 0
+      } else {
+        geometry.contacts(geometry.place(stack), at).sum() > 0
+      }
+    }
+  }
+}
+
+// No two boxes of a pallet that passes take up the same space, whichever layers they're in.
+pub proof fn nothing_collides(stack: Stack, limits: Limits) {
+  claim if passes(inspect(stack, limits)) {
+    boxes = geometry.place(stack)
+    every at, upper in boxes {
+      every lower in boxes[..at] {
+        geometry.in_common(upper.box, lower.box) == 0
+          or lower.bottom + lower.box.height_mm <= upper.bottom
+      }
+    }
+  }
+}
+
 fn inspect_box(boxes: [Placed], at: Int, load_g: Int, pallet: Pallet, limits: Limits) -> Finding {
   require 0 <= at < boxes.size <= max_boxes
   claim never panics

@@ -9,6 +9,9 @@
 // - A finding shows a wrong figure, or a figure overflows. See `inspection.has_true_figures`, and
 //   `never panics` on `inspect`.
 // - Weight is lost or counted twice. See `crush.all_weight_reaches_the_bottom`.
+// - A pallet passes with a box in mid-air, or inside another. See `inspection.nothing_floats` and
+//   `nothing_collides`.
+// - A token gets the role of another list. See the claim on `Roster.sign_in`.
 // - A plan that fails its check is sealed, or a sealed plan changes. `State.rules` refuses these
 //   and those below, whichever route tries.
 // - A recorded refusal leaves out a box at fault, or names another.
