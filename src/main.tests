@@ -1,9 +1,10 @@
 // These tests run the real server on a simulated network, disk and clock.
 import json
 import tasks
+import time
 import server/access_test { Customer }
 import server/request_search
-import server/scenarios { Reply, TestClient, anonymous, as_user, power_loss, start }
+import server/scenarios { Reply, TestClient, anonymous, as_user, power_loss, start, wait }
 import ./samples { box, interlocked_stack, sound_stack, stack_of, staggered_stack }
 import ./stack { Carton, Stack }
 
@@ -353,6 +354,93 @@ test "whatever fails, an acknowledged seal is kept, and a retry is recorded once
 
 fn seal_once(plan: Str) -> Reply {
   person("lee").with_header("idempotency-key", plan).post("{plan}/seal", "")
+}
+
+test "whatever fails, a reopening and new limits are kept whole, and each is recorded once"
+    with scenarios {
+  set_time_limit(5m)
+  with_server(() => {
+    (lee, plan) = (person("lee"), add_plan(sound_stack()))
+    _ = lee.post("{plan}/seal", "")
+    reopener = person("sue").with_header("idempotency-key", "reopen")
+    setter = person("sue").with_header("idempotency-key", "limits")
+    (reopening, setting) = simulate(
+      () => tasks.all(
+        () => reopener.post("{plan}/reopen", torn),
+        () => setter.put("/limits", limits_json(70, 25)),
+      )
+    )
+
+    // Whether or not they were acknowledged, each is saved with its record or not at all.
+    is_open = lee.get(plan).text_at("status") == "open"
+    are_set = lee.get("/limits").body == limits_json(70, 25)
+    expect history_of(plan).ends_with("sue reopened 1") == is_open
+    expect lee.get("/limits/history").int_at("items.size") == if are_set { 1 } else { 0 }
+    expect is_open or reopening.end is not :status(200)
+    expect are_set or setting.end is not :status(200)
+
+    expect reopener.post("{plan}/reopen", torn).status() == 200
+    expect setter.put("/limits", limits_json(70, 25)).status() == 200
+    expect history_of(plan) == "lee created 1, lee sealed 1, sue reopened 1"
+    expect lee.get("/limits/history").int_at("items.size") == 1
+  })
+}
+
+test "when three people seal, reopen and revise at once, the history has the order they went in"
+    with scenarios {
+  with_server(() => {
+    plan = add_plan(sound_stack())
+    _ = person("lee").post("{plan}/seal", "")
+    statuses = simulate(only: [], () => tasks.map_index(3, i => match i {
+      0 => person("sue").post("{plan}/reopen", torn).status()
+      1 => person("liz").put(plan, json.encode(staggered_stack())).status()
+      else => person("lee").post("{plan}/seal", "").status()
+    }))
+
+    (rest, status) = match statuses {
+      [200, 409, 409] => ("", "open")
+      [200, 200, 409] => (", liz revised 2", "open")
+      [200, 200, 422] => (", liz revised 2, lee refused 2", "open")
+      [200, 409, 200] => (", lee sealed 1", "sealed")
+      else => panic("no order of the three gives {statuses}")
+    }
+
+    expect history_of(plan) == "lee created 1, lee sealed 1, sue reopened 1{rest}"
+    expect person("lee").get(plan).text_at("status") == status
+  })
+}
+
+test "both histories come oldest first, a page at a time, with the time of each change"
+    with scenarios {
+  with_server(() => {
+    (sue, plan) = (person("sue"), add_plan(sound_stack()))
+    _ = sue.put("/limits", limits_json(1, 0))
+    var times: List<Moment> = [Clock.now()]
+    for percent in 2..=12 {
+      wait(1h)
+      _ = sue.put(plan, json.encode(sound_stack()))
+      _ = sue.put("/limits", limits_json(percent, 0))
+      times.push(Clock.now())
+    }
+
+    for (path, field) in [
+      ("{plan}/history", "revision"),
+      ("/limits/history", "limits.min_support_percent"),
+    ] {
+      var from = ""
+      for first in 0..12 by 4 {
+        page = sue.get("{path}?limit=4&from={from}")
+        expect page.int_at("items.size") == 4 and (page.json_at("next") == "null") == (first == 8)
+        for i in 0..4 {
+          at = time.parse(page.text_at("items.{i}.at")) else panic("it isn't a time")
+          expect page.int_at("items.{i}.{field}") == first + i + 1
+          expect times[first + i] - 1s < at <= times[first + i]
+        }
+
+        if first < 8 { from = page.text_at("next") }
+      }
+    }
+  })
 }
 
 type Person = lee | sue
