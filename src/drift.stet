@@ -71,6 +71,7 @@ proof fn total_drift_is_small(boxes: [Placed], found: [Burden], first: Int) {
     <= (boxes.size - first) * max_boxes * parts(boxes, first)
 
   if first == boxes.size {
+    // Nothing has been passed down yet.
     no_drift_at_the_top(boxes, found, first)
   } else {
     total_drift_is_small(boxes, found, first + 1)
@@ -78,10 +79,9 @@ proof fn total_drift_is_small(boxes: [Placed], found: [Burden], first: Int) {
     own = magnitude(drift(boxes, found, first + 1, first))
     rest = total_drift(boxes, found, first + 1, first)
     (whole, per) = (whole_area(boxes, first), parts(boxes, first + 1))
-    areas = geometry.contacts(boxes, first)
-    prove areas[..first] == areas
+
+    // This is the claim for the boxes above.
     prove rest + own <= (boxes.size - first - 1) * max_boxes * per
-    prove own * areas.sum() <= own * whole
 
     // The box's own drift has only moved down, and each of its `first` shares adds a picogram at
     // most.
@@ -132,7 +132,6 @@ proof fn drift_grows(boxes: [Placed], found: [Burden], first: Int, at: Int) {
   rounding = share * whole - total * area
   prove area >= 0
   prove is_fair_share(share, total, area, geometry.contacts(boxes, first).sum())
-  prove passed_to(found[first..], at) == share + passed_to(found[first + 1..], at)
   prove drift(boxes, found, first, at)
     == whole * drift(boxes, found, first + 1, at)
       + per * rounding

@@ -123,7 +123,6 @@ pub fn supported_area(boxes: [Placed], at: Int, pallet: Pallet) -> Int {
   claim 0 <= result <= 100_000_000 * boxes.size
 
   if boxes[at].layer == 1 { return area_over_deck(boxes[at].box, pallet) }
-  proof sum_bounds(contact_areas(boxes, at), area => area, 0, 100_000_000)
   contact_areas(boxes, at).sum(area => area)
 }
 
