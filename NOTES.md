@@ -8,11 +8,12 @@ None.
    can bear the weight on it, by the limits in force at that moment. A box's true load is what dividing
    by contact area gives with no rounding, and one that's over by a milligram or more is always at fault.
 2. Weight is passed down by contact area, and none of it is lost or counted twice.
-3. A pallet that's refused has every box at fault named, and no other. So a box that can bear its true
-   load is never blamed for crush.
+3. A pallet that's refused has every box at fault named, and no other, each with its true figures.
+   So a box that can bear its true load is never blamed for crush, and a plan that passes is never refused.
 4. A sealed plan doesn't change until it's reopened, and then it has to pass again.
 5. Only a supervisor reopens a plan or sets the limits.
-6. Every change is recorded with who made it and when, and the record is never rewritten.
+6. Every change and every refused seal is recorded, with who made it and when. The record says what
+   really happened, and is never rewritten.
 
 ## Other rules
 - There's one warehouse. Everyone who's signed in sees every plan, and may revise or seal any open one.
@@ -27,6 +28,8 @@ None.
 - A box passes all of its weight to the boxes that it touches, even if part of it rests on nothing.
   Its own weight doesn't count toward its load.
 - A box that's exactly at a limit passes. Support is shown rounded down.
+- Where boxes overlap, one that rests on them counts its contact with each, so its support can be shown
+  as over 100%. The pallet is refused for the overlap.
 - The support limit is 1 to 100%, and the overhang limit 0 to 10,000 mm. They start at 100% and 0 mm.
 - Stricter limits don't reopen a sealed pallet. Its seal shows the limits that it passed under.
 - A plan has 1 to 1,000 boxes with different ids, and no empty layer. An id or a reference has up to 64

@@ -74,25 +74,50 @@ With lighter tins it's sealed, and stays so until Sue reopens it:
 - A write that's repeated within a day with the same `Idempotency-Key` header is done only once.
 
 ## What's proved, and what's tested
-**Proved,** for every stack:
+**Proved of the check,** for every stack that can be stored:
+- It always finishes, and no load or other figure overflows.
 - Every box is checked, at the height where it would come to rest on the earlier layers.
 - A box gets a `support`, `overhang` or `overlap` fault just when it breaks that rule, and a stack passes
   just when no box has a fault.
 - A box that can bear its true load never gets a `crush` fault, and one that's over by a milligram or
-  more always does. `load_g` is the true load rounded up, with the same allowance, and exceeds
-  `max_load_g` just when there's that fault.
+  more always does. `load_g` is the true load rounded up, with the same allowance.
+- A box's `layer`, `bottom_mm`, `support_percent` and `overhang_mm` are its true ones, and `overlaps` is
+  the first box of its layer that it really overlaps. A figure is past its limit just when the box has
+  that fault.
 - The load that's worked out for a box is what the boxes on it pass down. Each divides its weight and
   its load by contact area, to within a picogram a share, and exactly the stack's weight reaches the bottom.
+- In a stack that passes, under any limits, every box rests on the deck or on another box, and no two
+  take up the same space.
 
-**Proved of every route,** and checked again before each change is saved. These trust the library's
-store and sign-in:
+**Proved of every route,** including any that's added later:
 - A plan is sealed only if its stack passes under the limits in force.
 - A sealed plan doesn't change until it's reopened. Only a supervisor reopens one or sets the limits.
-- Each change to a plan or the limits is recorded with who made it and when. No record or revision is
-  ever changed or removed.
+- Each change to a plan or the limits is recorded. No record or revision is ever changed or removed.
+- Each record has who acted and when, and an event's action and revision are what really happened to
+  the plan. A seal has the same person, time and limits as its event.
+- A refusal is recorded only for a stack that fails under the limits in force. It has every box at fault
+  and no other, with the check's figures.
 
-**Only tested:** that a token gets the right role; that a plan which passes does get sealed; that
-requests are read, and replies and history entries filled in, correctly, including the boxes and figures
-that they show; and that nothing acknowledged is lost in a race, a crash or a disk fault. The proofs
-don't rule out an overflow, which would fail the request and save nothing. The largest and heaviest
-plans are tested for that, and each is checked in about 15 ms.
+All but the last are also checked before each change is saved. They're about changes, so they say
+nothing of records that were saved before a rule was added.
+
+**Proved of what today's routes do with the data:**
+- A request to seal an open plan seals it if it passes, and otherwise records a refusal. One to revise an
+  open plan saves the stack that it's given, and one to reopen a sealed plan opens it and records the
+  reason. Nothing but a stale `?revision=` turns the first two away.
+- The JSON of a refusal has just the limits and the boxes that were recorded, and its status becomes 422.
+- A check shows the figures and the verdict that a seal would go by.
+- Each entry of a plan's history shows one of that plan's events, with a refusal's boxes and figures.
+- A caller has the name and role of the list that their token was found in.
+
+**Where the proofs stop.** They trust the library's store, sign-in and HTTP. Only the check is proved
+never to fail. Any request can still be stopped by a full disk, a limit on time or memory, or a panic,
+as when damaged data lacks a plan's stack.
+
+**Only tested:**
+- That each route is wired to the right code, and passes it what the request said.
+- That a stack with a repeated id is refused, and that tokens are read from the right settings and let in.
+- That a history's pages are in order and leave nothing out, the JSON of any reply but a refusal, and what
+  the other replies show.
+- That nothing acknowledged is lost in a race, a crash or a disk fault, and a repeat is done only once.
+- That the largest and heaviest plans fit the server's limits. Each is checked in about 15 ms.

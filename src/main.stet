@@ -11,14 +11,14 @@
 // - Weight is lost or counted twice. See `crush.all_weight_reaches_the_bottom`.
 // - A pallet passes with a box in mid-air, or inside another. See `inspection.nothing_floats` and
 //   `nothing_collides`.
+// - A plan that passes is refused, or a refusal goes unrecorded. See the claims on `plans.seal`.
+// - A seal's reply differs from what was recorded. See `plan_routes.try_to_seal`.
 // - A token gets the role of another list. See the claim on `Roster.sign_in`.
-// - A plan that fails its check is sealed, or a sealed plan changes. `State.rules` refuses these
+// - A plan that fails its check is sealed, or a sealed plan changes. `State.rules` rules out these
 //   and those below, whichever route tries.
 // - A recorded refusal leaves out a box at fault, or names another.
 // - A loader reopens a plan or sets the limits.
 // - A change goes unrecorded, or the record is false or rewritten.
-// - A plan that passes is refused, or a refusal goes unrecorded. See the claims on `plans.seal`.
-// - A seal's reply differs from what was recorded. See `plan_routes.try_to_seal`.
 
 import cores
 import settings
