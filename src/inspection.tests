@@ -1,5 +1,5 @@
 import ./samples { box, sound_stack, stack_of }
-import ./stack { Capacity, Carton }
+import ./stack { Capacity, Carton, Length }
 
 const usual = Limits { min_support_percent: 70, max_overhang_mm: 20 }
 
@@ -58,4 +58,20 @@ test "a third of a gram too much is still too much" {
 test "in a brick pattern, a third and two thirds make exactly one box's weight" {
   base = List.filled_by(3, i => bearing(10_000, box("low {i}", i * 300, 300)))
   expect faults_in([base, [box("a", 100, 300), box("b", 400, 300)]]) == ""
+}
+
+// The lid is 500 mm up, on the tall box, and reaches 100 mm out over the low one.
+fn lid_over_low_box(low_height: Length) -> List<List<Carton>> {
+  [
+    [Carton { ..box("tall", 0, 400), height_mm: 500 }, box("short", 400, 400)],
+    [box("lid", 0, 500), Carton { ..box("low", 400, 400), height_mm: low_height }],
+  ]
+}
+
+test "a box may reach out over a lower one of its own layer" {
+  expect faults_in(lid_over_low_box(each(100, 399))) == ""
+}
+
+test "but it can't lie on that box, which wouldn't get its weight, or sink into it" {
+  expect faults_in(lid_over_low_box(each(400, 401))) == "lid:overlap low:overlap"
 }
