@@ -79,10 +79,27 @@ pub proof fn nothing_floats(stack: Stack, limits: Limits) {
 pub proof fn nothing_collides(stack: Stack, limits: Limits) {
   claim if passes(inspect(stack, limits)) {
     boxes = geometry.place(stack)
+    every at, later in boxes {
+      every earlier in boxes[..at] {
+        geometry.in_common(later.box, earlier.box) == 0
+          or earlier.bottom + earlier.box.height_mm <= later.bottom
+          or later.bottom + later.box.height_mm <= earlier.bottom
+      }
+    }
+  }
+}
+
+// On a pallet that passes, a box that lies on another always passes weight to it, by the whole of
+// their contact, whichever layers they're listed in.
+pub proof fn no_contact_is_missed(stack: Stack, limits: Limits) {
+  claim if passes(inspect(stack, limits)) {
+    boxes = geometry.place(stack)
     every at, upper in boxes {
-      every lower in boxes[..at] {
-        geometry.in_common(upper.box, lower.box) == 0
-          or lower.bottom + lower.box.height_mm <= upper.bottom
+      every lower_at, lower in boxes {
+        area = geometry.in_common(upper.box, lower.box)
+        if area > 0 and lower.bottom + lower.box.height_mm == upper.bottom {
+          geometry.contacts(boxes, at).get(lower_at) == some(area)
+        }
       }
     }
   }
@@ -192,9 +209,16 @@ spec fn is_crowded(boxes: [Placed], at: Int) -> Bool {
   any other_at in 0..boxes.size { overlap(boxes, at, other_at) }
 }
 
-// Two different boxes of one layer take up some of the same space.
+// Two different boxes of one layer take up some of the same space, or one lies on the other.
 spec fn overlap(boxes: [Placed], at: Int, other_at: Int) -> Bool {
   placed = boxes.get(at) else return false
   other = boxes.get(other_at) else return false
-  other_at != at and other.layer == placed.layer and geometry.in_common(placed.box, other.box) > 0
+  other_at != at and other.layer == placed.layer and not are_apart(placed, other)
+}
+
+// They're side by side, or one is above the other with a gap between them.
+spec fn are_apart(a: Placed, b: Placed) -> Bool {
+  geometry.in_common(a.box, b.box) == 0
+    or a.bottom + a.box.height_mm < b.bottom
+    or b.bottom + b.box.height_mm < a.bottom
 }

@@ -4,7 +4,8 @@ import big { Nat }
 import random
 import ./inspection { Fault }
 import ./limits { Limits }
-import ./stack { Carton, Layer, Pallet, Stack }
+import ./samples
+import ./stack { Carton, Label, Layer, Length, Pallet, Position, Stack }
 
 const pallet = Pallet { length_mm: 5, width_mm: 4 }
 
@@ -58,6 +59,13 @@ fn covers(box: Carton, square: (Int, Int)) -> Bool {
 }
 
 fn clash(a: Carton, b: Carton) -> Bool { a.id != b.id and squares(a).any(it => covers(b, it)) }
+
+// The heights that a box reaches, from its bottom face to its top one.
+fn levels(it: ModelBox) -> List<Int> { List.filled_by(it.box.height_mm + 1, down => it.top - down) }
+
+fn meet(a: ModelBox, b: ModelBox) -> Bool {
+  clash(a.box, b.box) and levels(a).any(level => levels(b).has(level))
+}
 
 fn is_near_deck(square: (Int, Int), margin: Int) -> Bool {
   (x, y) = square
@@ -133,7 +141,7 @@ fn compare(stack: Stack, limits: Limits) {
     (found, base) = (findings[at], squares(box))
     expect found.id == box.id and found.layer == layer and found.bottom_mm == top - box.height_mm
 
-    clashing = model.first_where(other => other.layer == layer and clash(box, other.box))
+    clashing = model.first_where(other => other.layer == layer and meet(model[at], other))
     expect found.faults.has(Fault.overlap) == (clashing is not none)
     expect found.overlaps == clashing?.box.id
 
@@ -161,4 +169,17 @@ test "the inspection agrees with a model made of squares" (seed: u64) {
     limits = Limits { min_support_percent: 25 * (1 + rng.below(4)), max_overhang_mm: rng.below(3) }
     compare(random_stack(edit rng), limits)
   }
+}
+
+// Three columns of any heights, with two boxes on them that cross when they're seen from above.
+test "the inspection agrees with the model however two boxes of a layer are staggered" {
+  columns = List.filled_by(3, x => small_box("column {x}", x, 1, each(1..=4)))
+  (left, right) = (small_box("left", 0, 2, each(1..=3)), small_box("right", 1, 2, each(1..=3)))
+  layers: List<Layer> = [Layer { boxes: columns }, Layer { boxes: [left, right] }]
+  limits = Limits { min_support_percent: 50, max_overhang_mm: 0 }
+  compare(Stack { reference: "staggered", pallet, layers }, limits)
+}
+
+fn small_box(id: Label, x: Position, length: Length, height_mm: Length) -> Carton {
+  Carton { ..samples.box(id, x, length), width_mm: 1, height_mm }
 }
