@@ -22,6 +22,8 @@ None.
 - A box is lowered until it meets the highest box beneath it from any earlier layer, so uneven columns
   each stack up at their own height. It touches only the boxes whose tops are at that height, to the
   millimetre. So a box that's 1 mm shorter than its neighbour carries none of a box across both.
+- A box may reach out over a lower one of its own layer, if there's a gap between them. If it lies on
+  that box, both get `overlap`, and it has to be listed in a later layer.
 - Only the first layer stands on the pallet, which counts as a solid deck. A later box with no box
   beneath it has no support, and the part of a first-layer box that's past the edge has none either.
 - Overhang is measured from the pallet's edge for every layer, on the side where it's greatest.

@@ -63,7 +63,7 @@ With lighter tins it's sealed, and stays so until Sue reopens it:
 - Lengths are whole millimetres and weights whole grams. Layers go from the bottom up. `x_mm` and `y_mm`
   place a box's corner from the pallet's, along its length and width, and may be negative.
 - A box's `faults` are any of `support`, `overhang`, `crush` and `overlap`, which means that it takes up
-  the same space as another in its layer. `overlaps` then names one such box.
+  the same space as another in its layer, or lies directly on or under one. `overlaps` then names one such box.
 - `load_g` is a box's true load, which is what dividing by contact area gives with no rounding, rounded
   up to a gram. It exceeds `max_load_g` just when there's a `crush` fault. **An excess of less than a
   milligram may be let pass,** and left out of `load_g`. A milligram or more never is.
@@ -86,8 +86,8 @@ With lighter tins it's sealed, and stays so until Sue reopens it:
   that fault.
 - The load that's worked out for a box is what the boxes on it pass down. Each divides its weight and
   its load by contact area, to within a picogram a share, and exactly the stack's weight reaches the bottom.
-- In a stack that passes, under any limits, every box rests on the deck or on another box, and no two
-  take up the same space.
+- In a stack that passes, under any limits, every box rests on the deck or on another box, no two take up
+  the same space, and a box that lies on another always passes weight to it.
 
 **Proved of every route,** including any that's added later:
 - A plan is sealed only if its stack passes under the limits in force.

@@ -126,8 +126,13 @@ pub fn supported_area(boxes: [Placed], at: Int, pallet: Pallet) -> Int {
   contact_areas(boxes, at).sum(area => area)
 }
 
+// Boxes of one layer may stand at different heights, so one can reach out over another. Lying on it
+// counts as a collision, since weight is only passed to earlier layers.
 pub fn collide(a: Placed, b: Placed) -> Bool {
-  a.layer == b.layer and shared_area(a.box, b.box) > 0
+  a.layer == b.layer
+    and shared_area(a.box, b.box) > 0
+    and a.bottom <= b.top()
+    and b.bottom <= a.top()
 }
 
 // Counts the millimetres of one stretch that lie in another.

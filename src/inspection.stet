@@ -11,7 +11,7 @@ pub data Finding is Json {
   id: Label,
   layer: Int,
   faults: List<Fault>,
-  overlaps: Label?,  // The first box of its layer that takes up some of the same space.
+  overlaps: Label?,  // The first box of its layer that it sinks into, or lies on or under.
   bottom_mm: Int,
   support_percent: Int,  // Rounded down, so that it's under the limit just when there's a fault.
   overhang_mm: Int,

@@ -11,6 +11,8 @@
 // - Weight is lost or counted twice. See `crush.all_weight_reaches_the_bottom`.
 // - A pallet passes with a box in mid-air, or inside another. See `inspection.nothing_floats` and
 //   `nothing_collides`.
+// - A pallet passes with a box on one that isn't given its weight. See
+//   `inspection.no_contact_is_missed`.
 // - A plan that passes is refused, or a refusal goes unrecorded. See the claims on `plans.seal`.
 // - A seal's reply differs from what was recorded. See `plan_routes.try_to_seal`.
 // - A token gets the role of another list. See the claim on `Roster.sign_in`.
