@@ -106,7 +106,7 @@ nothing of records that were saved before a rule was added.
   open plan saves the stack that it's given, and one to reopen a sealed plan opens it and records the
   reason. Nothing but a stale `?revision=` turns the first two away.
 - The JSON of a refusal has just the limits and the boxes that were recorded, and its status becomes 422.
-- A check shows the figures and the verdict that a seal would go by.
+- A check shows the revision, the figures and the verdict that a seal would go by.
 - Each entry of a plan's history shows one of that plan's events, with a refusal's boxes and figures.
 - A caller has the name and role of the list that their token was found in.
 

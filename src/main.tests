@@ -65,6 +65,7 @@ test "a colleague can revise a plan, and its earlier revisions are kept" with sc
     revised = json.encode(Stack { ..stack_of([[box("c", 0, 100)]]), reference: "order 18" })
     expect liz.put(plan, revised).int_at("revision") == 2
     expect liz.get(plan).json_at("stack") == revised
+    expect liz.get("{plan}/check").int_at("revision") == 2
     expect liz.get("/plans").text_at("items.0.reference") == "order 18"
     expect liz.get("{plan}/revisions/1").body == json.encode(sound_stack())
     expect liz.get("{plan}/revisions/3").status() == 404

@@ -111,6 +111,7 @@ fn report(state: State, id: Str) -> Report {
   // It agrees with what `plans.seal` would decide.
   claim if succeeds {
     plans.stack_of(state, id) is some(stack)
+      and state.plans.row(id)?.revision == some(result.revision)
       and result.limits == state.limits
       and result.boxes == inspection.inspect(stack, state.limits)
       and result.at_fault == inspection.at_fault(result.boxes)
