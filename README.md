@@ -3,7 +3,8 @@ An HTTP service that checks how a pallet is stacked, for support, overhang and c
 plan that passes, and names the boxes at fault in one that doesn't. Only a supervisor can reopen a
 sealed plan. NOTES.md has the finer rules.
 
-**Tipping isn't checked.** A box that has enough support passes even if its centre is over thin air.
+**Tipping isn't checked.** A box that has enough support passes even if its centre is over thin air,
+and so does a leaning column of such boxes.
 
 ## Running it
     stet build
@@ -63,7 +64,9 @@ With lighter tins it's sealed, and stays so until Sue reopens it:
 - Lengths are whole millimetres and weights whole grams. Layers go from the bottom up. `x_mm` and `y_mm`
   place a box's corner from the pallet's, along its length and width, and may be negative.
 - A box's `faults` are any of `support`, `overhang`, `crush` and `overlap`, which means that it takes up
-  the same space as another in its layer, or lies directly on or under one. `overlaps` then names one such box.
+  the same space as another in its layer, or lies directly on or under one. `overlaps` then names one
+  such box. **Mend overlaps first, and check again.** A box that rests on overlapping ones counts its
+  contact with each, so its support is shown too high, and a `support` fault can be hidden until then.
 - `load_g` is a box's true load, which is what dividing by contact area gives with no rounding, rounded
   up to a gram. It exceeds `max_load_g` just when there's a `crush` fault. **An excess of less than a
   milligram may be let pass,** and left out of `load_g`. A milligram or more never is.
@@ -88,6 +91,8 @@ With lighter tins it's sealed, and stays so until Sue reopens it:
   its load by contact area, to within a picogram a share, and exactly the stack's weight reaches the bottom.
 - In a stack that passes, under any limits, every box rests on the deck or on another box, no two take up
   the same space, and a box that lies on another always passes weight to it.
+
+Where boxes overlap, "true" support and load mean what counting each contact gives, as described above.
 
 **Proved of every route,** including any that's added later:
 - A plan is sealed only if its stack passes under the limits in force.
