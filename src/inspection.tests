@@ -1,4 +1,4 @@
-import ./samples { box, sound_stack, stack_of }
+import ./samples { box, carton, plain_carton, sound_stack, stack_of, stack_on }
 import ./stack { Capacity, Carton, Length }
 
 const usual = Limits { min_support_percent: 70, max_overhang_mm: 20 }
@@ -33,8 +33,31 @@ test "overhang is measured from the pallet, so layers can't creep outward" {
 
 test "boxes that overlap are both named, so they can't pass for twice the support" {
   layers: List<List<Carton>> = [[box("a", 0, 400), box("b", 0, 400)], [box("c", 0, 800)]]
-  expect faults_in(layers) == "a:overlap b:overlap"
+  expect faults_in(layers) == "a:overlap b:overlap c:support"
   expect inspect(stack_of(layers), usual).map(finding => finding.overlaps else "") == ["b", "a", ""]
+}
+
+test "a patch that three boxes share counts once for support, and for each of them for load" {
+  base: List<Carton> = [
+    plain_carton("a", (0, 0, 400, 400)),
+    plain_carton("b", (200, 0, 400, 400)),
+    plain_carton("c", (100, 200, 400, 400)),
+  ]
+  top = carton("top", (0, 0, 600, 600), 12_000, 1_000_000)
+  findings =
+    inspect(stack_of([base, [top]]), Limits { min_support_percent: 89, max_overhang_mm: 0 })
+  expect findings[3].support_percent == 88 and findings[3].faults == [:support]
+  expect findings.map(it => it.load_g) == [4_000, 4_000, 4_000, 0]
+}
+
+test "each of 500 boxes on 500 that overlap has its true support" {
+  base = List.filled_by(500, i => plain_carton("low {i}", (10 * i, 10 * i, 2_000, 2_000)))
+  tops = List.filled_by(500, i => plain_carton("top {i}", (0, 0, 7_000, 7_000)))
+  findings = inspect(stack_on(10_000, 10_000, [base, tops]), Limits { ..usual, max_overhang_mm: 0 })
+  for low in findings[..500] { expect low.load_g == 10_000 }
+  for top in findings[500..] {
+    expect top.support_percent == 48 and top.faults == [:overlap, :support]
+  }
 }
 
 test "a box is named for each of its faults" {

@@ -5,7 +5,7 @@ import time
 import server/access_test { Customer }
 import server/request_search
 import server/scenarios { Reply, TestClient, anonymous, as_user, power_loss, start, wait }
-import ./samples { box, interlocked_stack, sound_stack, stack_of, staggered_stack }
+import ./samples { box, interlocked_stack, plain_carton, sound_stack, stack_of, staggered_stack }
 import ./stack { Carton, Stack }
 
 const tokens: List<Text> = [
@@ -184,6 +184,57 @@ test "a refusal, its event and a check all show each box at fault with its figur
       expect reply.json_at("{path}at_fault") == "[{at_fault.join(",")}]"
       expect reply.json_at("{path}limits") == limits_json(70, 25)
     }
+  })
+}
+
+// Boxes a and b are 400 mm square, and b starts at `b_x`. The top box starts where a does.
+fn top_on_overlap(b_x: Int, top_length: Int) -> Stack {
+  stack_of([
+    [plain_carton("a", (0, 0, 400, 400)), plain_carton("b", (b_x, 0, 400, 400))],
+    [plain_carton("top", (0, 0, top_length, 400))],
+  ])
+}
+
+// Describes the boxes that a refusal names, as in `a["overlap"] top["support"]`.
+fn named_in(refusal: Reply) -> Text {
+  expect refusal.status() == 422
+  List
+    .filled_by(refusal.int_at("at_fault.size"), i => {
+      refusal.text_at("at_fault.{i}.id") + refusal.json_at("at_fault.{i}.faults")
+    })
+    .join(" ")
+}
+
+test "a box that's half in the air is named, though it's on two boxes in one spot" with scenarios {
+  with_server(() => {
+    (sue, plan) = (person("sue"), add_plan(top_on_overlap(0, 800)))
+    _ = sue.put("/limits", limits_json(70, 0))
+    refusal = sue.post("{plan}/seal", "")
+    expect named_in(refusal) == `a["overlap"] b["overlap"] top["support"]`
+    for i in 0..2 { expect refusal.int_at("at_fault.{i}.load_g") == 5_000 }
+    expect refusal.int_at("at_fault.2.support_percent") == 50
+    expect sue.get("{plan}/history").json_at("items.1.at_fault") == refusal.json_at("at_fault")
+  })
+}
+
+test "a box that's wholly on two boxes in one spot has 100% support, and no more" with scenarios {
+  with_server(() => {
+    (lee, plan) = (person("lee"), add_plan(top_on_overlap(0, 400)))
+    report = lee.get("{plan}/check")
+    expect report.int_at("boxes.2.support_percent") == 100
+    expect report.json_at("boxes.2.faults") == "[]"
+    expect named_in(lee.post("{plan}/seal", "")) == `a["overlap"] b["overlap"]`
+  })
+}
+
+test "over boxes that overlap, support at the limit passes, and less doesn't" with scenarios {
+  with_server(() => {
+    (sue, plan) = (person("sue"), add_plan(top_on_overlap(200, 800)))
+    expect sue.get("{plan}/check").int_at("boxes.2.support_percent") == 75
+    _ = sue.put("/limits", limits_json(75, 0))
+    expect named_in(sue.post("{plan}/seal", "")) == `a["overlap"] b["overlap"]`
+    _ = sue.put("/limits", limits_json(76, 0))
+    expect named_in(sue.post("{plan}/seal", "")) == `a["overlap"] b["overlap"] top["support"]`
   })
 }
 

@@ -26,6 +26,11 @@ pub fn carton(
   Carton { id, x_mm, y_mm, length_mm, width_mm, height_mm: 200, weight_g, max_load_g }
 }
 
+// A strong one of 10 kg.
+pub fn plain_carton(id: Label, base: (Int, Int, Int, Int)) -> Carton {
+  carton(id, base, 10_000, 1_000_000)
+}
+
 pub fn stack_on(length_mm: Length, width_mm: Length, layers: [List<Carton>]) -> Stack {
   Stack {
     reference: "order 17",
