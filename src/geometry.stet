@@ -160,11 +160,30 @@ pub spec fn contacts(boxes: [Placed], at: Int) -> [Int] {
   boxes[..at].map(lower => touching(upper, lower))
 }
 
+// Counts the square millimetres of a box's base that rest on something.
 pub spec fn held_up(boxes: [Placed], at: Int, pallet: Pallet) -> Int {
   Placed { box, layer, .. } = boxes.get(at) else return 0
-  if layer != 1 { return contacts(boxes, at).sum() }
+  if layer != 1 { return squares_covered(box, touched(boxes[at], boxes[..at])) }
   mm_shared(box.x_mm, box.length_mm, 0, pallet.length_mm)
     * mm_shared(box.y_mm, box.width_mm, 0, pallet.width_mm)
+}
+
+spec fn touched(upper: Placed, earlier: [Placed]) -> [Carton] {
+  earlier.filter(lower => touching(upper, lower) > 0).map(lower => lower.box)
+}
+
+// Goes through the square millimetres of a box's base, and counts those that at least one of the
+// others has too.
+spec fn squares_covered(box: Carton, others: [Carton]) -> Int {
+  range_list(box.x_mm, box.x_mm + box.length_mm).sum(x => {
+    range_list(box.y_mm, box.y_mm + box.width_mm).count(y => is_covered(others, x, y))
+  })
+}
+
+spec fn is_covered(boxes: [Carton], x: Int, y: Int) -> Bool {
+  any box in boxes {
+    box.x_mm <= x < box.x_mm + box.length_mm and box.y_mm <= y < box.y_mm + box.width_mm
+  }
 }
 
 // The box is inside the pallet's outline, once that's widened by `margin` on every side.

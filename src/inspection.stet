@@ -40,6 +40,9 @@ pub fn inspect(stack: Stack, limits: Limits) -> List<Finding> {
   claim every at, finding in result { is_crush_right(finding, geometry.place(stack), at) }
   claim every finding in result { explains_its_faults(finding, limits) }
 
+  // No box is held up by more than its whole base.
+  claim every finding in result { 0 <= finding.support_percent <= 100 }
+
   boxes = geometry.place(stack)
   loads_g = crush.loads_g(boxes)
   List.filled_by(boxes.size, at => inspect_box(boxes, at, loads_g[at], stack.pallet, limits))

@@ -107,12 +107,13 @@ fn model_of(stack: Stack) -> List<ModelBox> {
   model
 }
 
-// Most layers leave out a box that would clash with another, but one in ten keeps it.
-fn random_stack(edit rng: random.Rng) -> Stack {
+// A layer leaves out a box that would clash with another, except that one layer in `clash_odds`
+// keeps it.
+fn random_stack(edit rng: random.Rng, clash_odds: Int) -> Stack {
   var layers = List<Layer>()
   for layer in 0..=rng.below(5) {
     var boxes = List<Carton>()
-    allows_clashes = rng.below(10) == 0
+    allows_clashes = rng.below(clash_odds) == 0
     for number in 0..=rng.below(8) {
       box = Carton {
         id: "{layer}.{number}",
@@ -145,7 +146,11 @@ fn compare(stack: Stack, limits: Limits) {
     expect found.faults.has(Fault.overlap) == (clashing is not none)
     expect found.overlaps == clashing?.box.id
 
-    held = if layer == 1 { base.count(square => is_near_deck(square, 0)) } else { rests_on.size }
+    held = base.count(square => {
+      if layer == 1 { return is_near_deck(square, 0) }
+      rests_on.any(under => covers(model[under].box, square))
+    })
+
     expect found.support_percent == held * 100 / base.size
     expect found.faults.has(Fault.support) == (held * 100 < limits.min_support_percent * base.size)
 
@@ -167,7 +172,15 @@ test "the inspection agrees with a model made of squares" (seed: u64) {
   var rng = random.new(seed)
   for _ in 0..10 {
     limits = Limits { min_support_percent: 25 * (1 + rng.below(4)), max_overhang_mm: rng.below(3) }
-    compare(random_stack(edit rng), limits)
+    compare(random_stack(edit rng, 10), limits)
+  }
+}
+
+test "the inspection agrees with the model when boxes overlap in any layer" (seed: u64) {
+  var rng = random.new(seed)
+  for _ in 0..5 {
+    limits = Limits { min_support_percent: 1 + rng.below(100), max_overhang_mm: rng.below(3) }
+    compare(random_stack(edit rng, 1), limits)
   }
 }
 
