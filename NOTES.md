@@ -1,9 +1,9 @@
 # Notes
 
 ## Open questions about the spec
-- **Should a box that rests on overlapping boxes count the shared part of its base only once?** Today it
-  counts twice. With two boxes in one spot and a box twice as long on them, that box shows 100% support
-  and isn't named, though half of it is in the air. The pallet is still refused, for the overlap.
+- **Should a box get support from one of its own layer that it lies on?** Today it doesn't, since it
+  passes that box no weight. Both are named for `overlap`, and the upper one may be named for `support`
+  too, though listing it in a later layer could mend both faults.
 - **Should a leaning column pass?** It's settled that tipping isn't checked, but that was asked about
   support limits of 50% or less, and higher ones allow it too. At 70%, six 400 mm boxes that are each set
   100 mm further out are sealed, and would fall. The alternative is to check centres of gravity.
@@ -16,9 +16,9 @@
    can bear the weight on it, by the limits in force at that moment. A box's true load is what dividing
    by contact area gives with no rounding, and one that's over by a milligram or more is always at fault.
 2. Weight is passed down by contact area, and none of it is lost or counted twice.
-3. A pallet that's refused has every box at fault named, and no other, each with its true figures (but
-   see below for a box on others that overlap). So a box that can bear its true load is never blamed for
-   crush, and a plan that passes is never refused.
+3. A pallet that's refused has every box at fault named, and no other, each with its true figures, even
+   where boxes overlap. So a box that can bear its true load is never blamed for crush, and a plan that
+   passes is never refused.
 4. A sealed plan doesn't change until it's reopened, and then it has to pass again.
 5. Only a supervisor reopens a plan or sets the limits.
 6. Every change and every refused seal is recorded, with who made it and when. The record says what
@@ -39,13 +39,15 @@
 - A box passes all of its weight to the boxes that it touches, even if part of it rests on nothing.
   Its own weight doesn't count toward its load.
 - A box that's exactly at a limit passes. Support is shown rounded down.
-- Where boxes overlap, one that rests on them counts its contact with each, so its support is shown too
-  high, even over 100%, and it may not be named for a lack of it. The pallet is refused for the overlap.
+- Above the first layer, a box's support is the share of its base that touches at least one box of an
+  earlier layer. Each part counts once, so it's never over 100%. Its weight is still divided by its whole
+  contact with each box, even where those overlap.
 - The support limit is 1 to 100%, and the overhang limit 0 to 10,000 mm. They start at 100% and 0 mm.
 - Stricter limits don't reopen a sealed pallet. Its seal shows the limits that it passed under.
 - A plan has 1 to 1,000 boxes with different ids, and no empty layer. An id or a reference has up to 64
   characters, and references needn't be unique. Sizes are 1 to 10,000 mm, and positions are within
   10,000 mm of the corner. A box weighs 1 g to 10 t, and can bear 0 to 1,000 t.
 - An unsafe plan can be stored. It's checked only when someone asks for a check or a seal.
-- A refused seal is in the history, with its limits and the boxes at fault. A mere check isn't.
+- A refused seal is in the history, with its limits and the boxes at fault. A mere check isn't. A stored
+  refusal is shown as it was written, even if a check would give other figures today.
 - Reopening needs a reason, of up to 500 characters. It ignores `?revision=`. Plans are never deleted.

@@ -65,8 +65,9 @@ With lighter tins it's sealed, and stays so until Sue reopens it:
   place a box's corner from the pallet's, along its length and width, and may be negative.
 - A box's `faults` are any of `support`, `overhang`, `crush` and `overlap`, which means that it takes up
   the same space as another in its layer, or lies directly on or under one. `overlaps` then names one
-  such box. **Mend overlaps first, and check again.** A box that rests on overlapping ones counts its
-  contact with each, so its support is shown too high, and a `support` fault can be hidden until then.
+  such box.
+- `support_percent` is the share of a box's base that rests on something, rounded down. A part that's on
+  several overlapping boxes counts once.
 - `load_g` is a box's true load, which is what dividing by contact area gives with no rounding, rounded
   up to a gram. It exceeds `max_load_g` just when there's a `crush` fault. **An excess of less than a
   milligram may be let pass,** and left out of `load_g`. A milligram or more never is.
@@ -87,12 +88,14 @@ With lighter tins it's sealed, and stays so until Sue reopens it:
 - A box's `layer`, `bottom_mm`, `support_percent` and `overhang_mm` are its true ones, and `overlaps` is
   the first box of its layer that it really overlaps. A figure is past its limit just when the box has
   that fault.
+- Above the first layer, support is the share of the base that touches at least one box of an earlier
+  layer, with each square millimetre counted once, even where boxes overlap. It's never over 100%.
 - The load that's worked out for a box is what the boxes on it pass down. Each divides its weight and
   its load by contact area, to within a picogram a share, and exactly the stack's weight reaches the bottom.
 - In a stack that passes, under any limits, every box rests on the deck or on another box, no two take up
   the same space, and a box that lies on another always passes weight to it.
 
-Where boxes overlap, "true" support and load mean what counting each contact gives, as described above.
+Where boxes overlap, the "true" load is what dividing by the whole contact with each of them gives.
 
 **Proved of every route,** including any that's added later:
 - A plan is sealed only if its stack passes under the limits in force.
@@ -125,4 +128,5 @@ as when damaged data lacks a plan's stack.
 - That a history's pages are in order and leave nothing out, the JSON of any reply but a refusal, and what
   the other replies show.
 - That nothing acknowledged is lost in a race, a crash or a disk fault, and a repeat is done only once.
-- That the largest and heaviest plans fit the server's limits. Each is checked in about 15 ms.
+- That the largest and heaviest plans fit the server's limits. One with no overlap is checked in about
+  20 ms, and the slowest that we could make with overlaps in about 100 ms.

@@ -2,6 +2,8 @@
 //
 // Boxes are rigid and may be of any height. Each one is lowered until it meets the highest box
 // beneath it from an earlier layer, and it touches only the boxes whose tops are at that height.
+part cover, cover_proofs
+
 import ./stack { Carton, Layer, Length, Pallet, Position, Stack, max_boxes }
 
 // In square millimetres.
@@ -114,16 +116,54 @@ fn contact_area(upper: Placed, lower: Placed) -> Area {
   }
 }
 
-// Only the first layer stands on the deck. A later box with no box beneath it has no support, since
-// the plan then has it in mid-air.
-pub fn supported_area(boxes: [Placed], at: Int, pallet: Pallet) -> Int {
-  require 0 <= at < boxes.size <= max_boxes
+// Returns how much of each box's base rests on something. Only the first layer stands on the deck.
+// A later box with no box beneath it has no support, since the plan then has it in mid-air.
+pub fn supported_areas(boxes: [Placed], pallet: Pallet) -> List<Area> {
+  require boxes.size <= max_boxes
   claim never panics
-  claim result == held_up(boxes, at, pallet)
-  claim 0 <= result <= 100_000_000 * boxes.size
+  claim result.size == boxes.size
+  claim every at, area in result { area == held_up(boxes, at, pallet) }
+  claim every at, area in result { area <= boxes[at].box.length_mm * boxes[at].box.width_mm }
 
-  if boxes[at].layer == 1 { return area_over_deck(boxes[at].box, pallet) }
-  contact_areas(boxes, at).sum(area => area)
+  // Adding up a box's contacts is quicker, but it's only right if they can't coincide.
+  may_coincide = any_tops_coincide(boxes)
+  var areas = List<Area>()
+  for at, upper in boxes {
+    invariant areas.size == at
+    invariant every i, area in areas { area == held_up(boxes, i, pallet) }
+    invariant every i, area in areas { area <= boxes[i].box.length_mm * boxes[i].box.width_mm }
+
+    proof covers_at_most_the_base(upper.box, touched(upper, boxes[..at]))
+    if upper.layer == 1 {
+      areas.push(area_over_deck(upper.box, pallet))
+    } else if may_coincide {
+      areas.push(covered_area(upper.box, boxes_under(upper, boxes[..at])))
+    } else {
+      proof contacts_add_up(upper, boxes[..at])
+      prove have_separate_tops(boxes[..at])
+      areas.push(contact_areas(boxes, at).sum(area => area))
+    }
+  }
+
+  areas
+}
+
+fn any_tops_coincide(boxes: [Placed]) -> Bool {
+  claim result == not have_separate_tops(boxes)
+
+  for at, later in boxes {
+    for earlier in boxes[..at] {
+      if earlier.top() == later.top() and shared_area(later.box, earlier.box) > 0 { return true }
+    }
+  }
+
+  false
+}
+
+fn boxes_under(upper: Placed, earlier: [Placed]) -> List<Carton> {
+  claim result == touched(upper, earlier)
+
+  earlier.filter(lower => contact_area(upper, lower) > 0).map(lower => lower.box)
 }
 
 // Boxes of one layer may stand at different heights, so one can reach out over another. Lying on it
@@ -175,9 +215,11 @@ spec fn touched(upper: Placed, earlier: [Placed]) -> [Carton] {
 // Goes through the square millimetres of a box's base, and counts those that at least one of the
 // others has too.
 spec fn squares_covered(box: Carton, others: [Carton]) -> Int {
-  range_list(box.x_mm, box.x_mm + box.length_mm).sum(x => {
-    range_list(box.y_mm, box.y_mm + box.width_mm).count(y => is_covered(others, x, y))
-  })
+  range_list(box.x_mm, box.x_mm + box.length_mm).sum(x => covered_on_line(box, others, x))
+}
+
+spec fn covered_on_line(box: Carton, others: [Carton], x: Int) -> Int {
+  range_list(box.y_mm, box.y_mm + box.width_mm).count(y => is_covered(others, x, y))
 }
 
 spec fn is_covered(boxes: [Carton], x: Int, y: Int) -> Bool {

@@ -1,8 +1,8 @@
-import ./samples { box, stack_of }
+import ./samples { box, plain_carton, stack_of }
 
 const pallet = Pallet { length_mm: 1200, width_mm: 800 }
 
-fn support(boxes: [Placed], at: Int) -> Int { supported_area(boxes, at, pallet) }
+fn support(boxes: [Placed], at: Int) -> Int { supported_areas(boxes, pallet)[at] }
 
 test "boxes that only meet at an edge or a corner share no area" {
   expect shared_area(box("a", 0, 100), box("b", 100, 100)) == 0
@@ -36,4 +36,20 @@ test "the deck supports only the first layer, and only the part that's over it" 
   boxes =
     place(stack_of([[box("a", -30, 100), box("off", 1200, 100)], [box("floating", 500, 100)]]))
   expect support(boxes, 0) == 7_000 and support(boxes, 1) == 0 and support(boxes, 2) == 0
+}
+
+test "only the part of a cover that's within the base counts, at the furthest positions" {
+  corner = each(-10_000, 5_000)
+  base = plain_carton("base", (corner + 1, corner + 1, 10_000, 10_000))
+  low = plain_carton("low", (corner, corner, 10_000, 10_000))
+  high = plain_carton("high", (corner + 5_000, corner + 5_000, 10_000, 10_000))
+  expect covered_area(base, [high, low]) == 9_999 * 9_999 + 2 * 5_001 - 1
+  expect covered_area(base, [high, base, low, base]) == 100_000_000
+  expect covered_area(base, []) == 0
+}
+
+test "a box that's in an overlap, but too short to be touched, adds no support" {
+  short = Carton { ..box("short", 50, 150), height_mm: 99 }
+  boxes = place(stack_of([[box("a", 0, 100), box("b", 0, 100), short], [box("top", 0, 200)]]))
+  expect support(boxes, 3) == 10_000
 }

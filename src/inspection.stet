@@ -1,7 +1,7 @@
 // Measures each box of a stack, and says which are at fault.
 import json { Json }
 import ./crush
-import ./geometry { Placed }
+import ./geometry { Area, Placed }
 import ./limits { Limits }
 import ./stack { Label, Pallet, Stack, max_boxes }
 
@@ -45,7 +45,11 @@ pub fn inspect(stack: Stack, limits: Limits) -> List<Finding> {
 
   boxes = geometry.place(stack)
   loads_g = crush.loads_g(boxes)
-  List.filled_by(boxes.size, at => inspect_box(boxes, at, loads_g[at], stack.pallet, limits))
+  supported = geometry.supported_areas(boxes, stack.pallet)
+  List.filled_by(
+    boxes.size,
+    at => inspect_box(boxes, at, supported[at], loads_g[at], stack.pallet, limits),
+  )
 }
 
 pub fn passes(findings: [Finding]) -> Bool {
@@ -75,6 +79,15 @@ pub proof fn nothing_floats(stack: Stack, limits: Limits) {
         geometry.contacts(geometry.place(stack), at).sum() > 0
       }
     }
+  }
+
+  boxes = geometry.place(stack)
+  prove every at, placed in boxes {
+    if placed.layer != 1 {
+      geometry.held_up(boxes, at, stack.pallet) <= geometry.contacts(boxes, at).sum()
+    }
+  } by {
+    geometry.contacts_add_up(placed, boxes[..at])
   }
 }
 
@@ -108,16 +121,29 @@ pub proof fn no_contact_is_missed(stack: Stack, limits: Limits) {
   }
 }
 
-fn inspect_box(boxes: [Placed], at: Int, load_g: Int, pallet: Pallet, limits: Limits) -> Finding {
+fn inspect_box(
+  boxes: [Placed],
+  at: Int,
+  supported: Area,
+  load_g: Int,
+  pallet: Pallet,
+  limits: Limits,
+) -> Finding {
   require 0 <= at < boxes.size <= max_boxes
   claim never panics
-  claim is_right(result, boxes, at, pallet, limits) and result.load_g == load_g
-  claim has_true_figures(result, boxes, at, pallet)
+  claim result.load_g == load_g
+  claim if supported == geometry.held_up(boxes, at, pallet) {
+    is_right(result, boxes, at, pallet, limits) and has_true_figures(result, boxes, at, pallet)
+  }
+
   claim explains_its_faults(result, limits)
+  claim if supported <= boxes[at].box.length_mm * boxes[at].box.width_mm {
+    0 <= result.support_percent <= 100
+  }
 
   Placed { box, layer, bottom } = boxes[at]
   overlaps = first_collision(boxes, at)
-  support_percent = 100 * geometry.supported_area(boxes, at, pallet) / geometry.base_area(box)
+  support_percent = 100 * supported / geometry.base_area(box)
   overhang_mm = geometry.overhang(box, pallet)
 
   var faults = List<Fault>()

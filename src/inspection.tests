@@ -53,7 +53,7 @@ test "a patch that three boxes share counts once for support, and for each of th
 test "each of 500 boxes on 500 that overlap has its true support" {
   base = List.filled_by(500, i => plain_carton("low {i}", (10 * i, 10 * i, 2_000, 2_000)))
   tops = List.filled_by(500, i => plain_carton("top {i}", (0, 0, 7_000, 7_000)))
-  findings = inspect(stack_on(10_000, 10_000, [base, tops]), Limits { ..usual, max_overhang_mm: 0 })
+  findings = inspect(stack_on(10_000, 10_000, [base, tops]), usual)
   for low in findings[..500] { expect low.load_g == 10_000 }
   for top in findings[500..] {
     expect top.support_percent == 48 and top.faults == [:overlap, :support]

@@ -8,6 +8,8 @@
 //   `inspection.is_crush_right`, and drift.stet for why.
 // - A finding shows a wrong figure, or a figure overflows. See `inspection.has_true_figures`, and
 //   `never panics` on `inspect`.
+// - A part of a base that's on two boxes counts twice as support. See `geometry.held_up`, which
+//   those claims go by, and cover_proofs.stet for why the code meets it.
 // - Weight is lost or counted twice. See `crush.all_weight_reaches_the_bottom`.
 // - A pallet passes with a box in mid-air, or inside another. See `inspection.nothing_floats` and
 //   `nothing_collides`.

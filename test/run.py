@@ -10,6 +10,7 @@ import http.client
 import json
 import os
 import subprocess
+import time
 
 LOADER, SUPERVISOR = "lee-0123456789abcdef", "sue-0123456789abcdef"
 SETTINGS = {**os.environ, "LOADER_TOKENS": f"lee:{LOADER}", "SUPERVISOR_TOKENS": f"sue:{SUPERVISOR}"}
@@ -73,6 +74,18 @@ weave = stack([
     for n in range(10)
 ])
 
+# Each of 333 boxes lies on 667 that overlap, and whose edges all differ. That cuts each base into
+# the most strips, and is the slowest support to measure.
+nest = stack([
+    [box(i, x=1 + i, y=10 * i, length=9998 - 2 * i, width=15) for i in range(667)],
+    [box(667 + i) for i in range(333)],
+])
+
+stairs = stack([
+    [box(i, x=10 * i, y=10 * i, length=2000, width=2000) for i in range(500)],
+    [box(500 + i, length=7000, width=7000) for i in range(500)],
+])
+
 for shared in [f"sue:{LOADER}", f"lee:{SUPERVISOR}"]:
     settings = {**SETTINGS, "LOADER_TOKENS": shared}
     refused = subprocess.run([os.environ["PROGRAM"]], env=settings, capture_output=True, timeout=30)
@@ -92,6 +105,18 @@ with server() as process:
     ]:
         report = call("GET", f"/plans/{call('POST', '/plans', 201, large)['id']}/check", 200)
         assert [it["load_g"] for it in report["boxes"]] == loads
+
+    for overlapping, supports in [
+        (nest, [100] * 667 + [62] * 333),
+        (stairs, [100] * 500 + [48] * 500),
+        (funnel, [100] * 1000),
+    ]:
+        path = "/plans/" + call("POST", "/plans", 201, overlapping)["id"]
+        for method, action, status in [("GET", "/check", 200), ("POST", "/seal", 422)]:
+            started = time.monotonic()
+            at_fault = call(method, path + action, status)["at_fault"]
+            assert time.monotonic() - started < 2, "a plan with overlaps took too long"
+            assert [it["support_percent"] for it in at_fault] == supports
 
     call("PUT", plan, 200, lattice)
     report = call("GET", plan + "/check", 200)

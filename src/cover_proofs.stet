@@ -1,0 +1,214 @@
+// Proves that both ways of measuring support count each square of a base once: by strips, and by
+// adding up contacts that don't coincide.
+part of geometry
+
+// The covered squares of the base that come before x = `end`.
+spec fn covered_before(box: Carton, others: [Carton], end: Int) -> Int {
+  range_list(box.x_mm, end).sum(x => covered_on_line(box, others, x))
+}
+
+// The covered squares of the line at `x` that come before y = `end`.
+spec fn covered_on_line_before(box: Carton, others: [Carton], x: Int, end: Int) -> Int {
+  range_list(box.y_mm, end).count(y => is_covered(others, x, y))
+}
+
+spec fn spans(box: Carton, x: Int) -> Bool { box.x_mm <= x < box.x_mm + box.length_mm }
+
+spec fn has_no_edge_between(boxes: [Carton], start: Int, end: Int) -> Bool {
+  every box in boxes {
+    not (start < box.x_mm < end) and not (start < box.x_mm + box.length_mm < end)
+  }
+}
+
+// The line at `x` has been measured for the first `done` of the others. From where the next one
+// starts, it's covered just as far as its reach.
+spec fn is_measured(line: Line, box: Carton, others: [Carton], done: Int, x: Int) -> Bool {
+  require 0 <= done <= others.size
+
+  line.covered == covered_on_line(box, others[..done], x)
+    and line.reach <= box.width_mm
+    and (done == others.size or every y in box.y_mm..box.y_mm + box.width_mm {
+      if y >= others[done].y_mm {
+        is_covered(others[..done], x, y) == (y < box.y_mm + line.reach)
+      }
+    })
+}
+
+proof fn nothing_is_measured(box: Carton, others: [Carton]) {
+  claim every x: Int {
+    is_measured(Line { covered: 0, reach: 0 }, box, others, 0, x)
+  }
+}
+
+proof fn one_more_is_measured(
+  was: Line,
+  line: Line,
+  box: Carton,
+  others: [Carton],
+  done: Int,
+  x: Int,
+) {
+  require 0 <= done < others.size, is_measured(was, box, others, done, x)
+  require done + 1 == others.size or others[done].y_mm <= others[done + 1].y_mm
+  require line
+    == if spans(others[done], x) {
+      was.with_cover(
+        across(box, others[done].y_mm),
+        across(box, others[done].y_mm + others[done].width_mm),
+      )
+    } else {
+      was
+    }
+
+  claim is_measured(line, box, others, done + 1, x)
+
+  other = others[done]
+  (near, end) = (max(other.y_mm, box.y_mm + was.reach), box.y_mm + box.width_mm)
+  far = if spans(other, x) { other.y_mm + other.width_mm } else { near }
+  prove others[..done + 1] == others[..done] + [other]
+  prove every y in box.y_mm..end {
+    is_covered(others[..done + 1], x, y)
+      == (is_covered(others[..done], x, y)
+        or (spans(other, x) and other.y_mm <= y < other.y_mm + other.width_mm))
+  } by {
+    one_more_covers(others[..done], other, x, y)
+  }
+
+  line_gains(box, others[..done], others[..done + 1], x, near, far, end)
+}
+
+proof fn one_more_covers(boxes: [Carton], added: Carton, x: Int, y: Int) {
+  claim is_covered(boxes + [added], x, y)
+    == (is_covered(boxes, x, y)
+      or (spans(added, x) and added.y_mm <= y < added.y_mm + added.width_mm))
+}
+
+// Covering the stretch from `near` to `far` adds at most its length to a line, and adds just that
+// if none of it was covered.
+proof fn line_gains(
+  box: Carton,
+  before: [Carton],
+  after: [Carton],
+  x: Int,
+  near: Int,
+  far: Int,
+  end: Int,
+) {
+  require every y in box.y_mm..end {
+    is_covered(after, x, y) == (is_covered(before, x, y) or near <= y < far)
+  }
+
+  decreases end - box.y_mm
+
+  spec gain =
+    covered_on_line_before(box, after, x, end) - covered_on_line_before(box, before, x, end)
+  spec stretch = max(min(far, end) - max(near, box.y_mm), 0)
+  claim gain <= stretch
+  claim if every y in near..far { y < box.y_mm or y >= end or not is_covered(before, x, y) } {
+    gain == stretch
+  }
+
+  if end > box.y_mm { line_gains(box, before, after, x, near, far, end - 1) }
+}
+
+proof fn strip_is_even(box: Carton, others: [Carton], in_order: [Carton], start: Int, end: Int) {
+  require box.x_mm <= start <= end, has_no_edge_between(others, start, end)
+  require is_permutation(in_order, others)
+  decreases end - start
+  claim covered_before(box, others, end)
+    == covered_before(box, others, start) + (end - start) * covered_on_line(box, in_order, start)
+
+  if end > start {
+    strip_is_even(box, others, in_order, start, end - 1)
+    prove every y in box.y_mm..box.y_mm + box.width_mm {
+      is_covered(others, end - 1, y) == is_covered(in_order, start, y)
+    }
+
+    count_same(
+      range_list(box.y_mm, box.y_mm + box.width_mm),
+      y => is_covered(others, end - 1, y),
+      y => is_covered(in_order, start, y),
+    )
+    prove covered_on_line(box, others, end - 1) == covered_on_line(box, in_order, start)
+  }
+}
+
+// No two boxes have their tops at one height and in one place.
+spec fn have_separate_tops(boxes: [Placed]) -> Bool {
+  every at, later in boxes {
+    every earlier in boxes[..at] {
+      earlier.bottom + earlier.box.height_mm != later.bottom + later.box.height_mm
+        or in_common(later.box, earlier.box) == 0
+    }
+  }
+}
+
+// A box's contacts add up to at least what's held up, and to just that if they can't coincide.
+pub proof fn contacts_add_up(upper: Placed, earlier: [Placed]) {
+  decreases earlier.size
+
+  spec held = squares_covered(upper.box, touched(upper, earlier))
+  spec total = earlier.map(lower => touching(upper, lower)).sum()
+  claim held <= total
+  claim if have_separate_tops(earlier) { held == total }
+
+  if earlier.last() is some(last) {
+    rest = earlier[..earlier.size - 1]
+    contacts_add_up(upper, rest)
+    prove earlier == rest + [last]
+    prove touching(upper, last) >= 0
+    if touching(upper, last) > 0 {
+      prove touched(upper, earlier) == touched(upper, rest) + [last.box]
+      prove if have_separate_tops(earlier) {
+        every other in touched(upper, rest) { in_common(last.box, other) == 0 }
+      }
+
+      base_gains(upper.box, touched(upper, rest), last.box, upper.box.x_mm + upper.box.length_mm)
+    } else {
+      prove touched(upper, earlier) == touched(upper, rest)
+    }
+  } else {
+    prove touched(upper, earlier).size == 0
+    prove every x: Int { covered_on_line(upper.box, touched(upper, earlier), x) == 0 }
+  }
+}
+
+// Another box adds at most what it has in common with the base, and adds just that if it's clear
+// of the others.
+proof fn base_gains(box: Carton, others: [Carton], added: Carton, end: Int) {
+  decreases end - box.x_mm
+
+  spec gain = covered_before(box, others + [added], end) - covered_before(box, others, end)
+  spec common = mm_shared(box.x_mm, end - box.x_mm, added.x_mm, added.length_mm)
+    * mm_shared(box.y_mm, box.width_mm, added.y_mm, added.width_mm)
+  claim gain <= common
+  claim if every other in others { in_common(added, other) == 0 } { gain == common }
+
+  if end > box.x_mm {
+    base_gains(box, others, added, end - 1)
+    x = end - 1
+    far = if spans(added, x) { added.y_mm + added.width_mm } else { added.y_mm }
+    prove every y in box.y_mm..box.y_mm + box.width_mm {
+      is_covered(others + [added], x, y) == (is_covered(others, x, y) or added.y_mm <= y < far)
+    } by {
+      one_more_covers(others, added, x, y)
+    }
+
+    prove if every other in others { in_common(added, other) == 0 } {
+      every y in added.y_mm..far { not is_covered(others, x, y) }
+    }
+
+    line_gains(box, others, others + [added], x, added.y_mm, far, box.y_mm + box.width_mm)
+  }
+}
+
+proof fn covers_at_most_the_base(box: Carton, others: [Carton]) {
+  claim 0 <= squares_covered(box, others) <= box.length_mm * box.width_mm
+
+  sum_bounds(
+    range_list(box.x_mm, box.x_mm + box.length_mm),
+    x => covered_on_line(box, others, x),
+    0,
+    box.width_mm,
+  )
+}
