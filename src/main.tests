@@ -336,6 +336,49 @@ test "only a supervisor can reopen a plan, and has to say why" with scenarios {
   })
 }
 
+// Adds a plan that's sealed, reopened, revised, and sealed again at revision 2.
+fn add_resealed_plan() -> Text {
+  stack = stack_of([[plain_carton("a", (0, 0, 400, 400))]])
+  (lee, plan) = (person("lee"), add_plan(stack))
+  _ = lee.post("{plan}/seal", "")
+  _ = person("sue").post("{plan}/reopen", torn)
+  _ = lee.put(plan, json.encode(stack))
+  _ = lee.post("{plan}/seal", "")
+  plan
+}
+
+const resealed = "lee created 1, lee sealed 1, sue reopened 1, lee revised 2, lee sealed 2"
+
+test "a late reopening doesn't break the seal of a later revision" with scenarios {
+  with_server(() => {
+    (sue, plan) = (person("sue"), add_resealed_plan())
+    reply = sue.post("{plan}/reopen?revision=1", torn)
+    expect reply.status() == 409 and reply.text_at("error") == "stale_revision"
+    expect sue.get(plan).text_at("status") == "sealed" and history_of(plan) == resealed
+  })
+}
+
+test "a supervisor can reopen the revision that they name, if it's a number" with scenarios {
+  with_server(() => {
+    (sue, plan) = (person("sue"), add_resealed_plan())
+    for revision in ["", "abc"] {
+      reply = sue.post("{plan}/reopen?revision={revision}", torn)
+      expect reply.status() == 400 and reply.text_at("field") == "revision"
+    }
+
+    for revision in ["2", "1", "abc"] {
+      expect person("lee").post("{plan}/reopen?revision={revision}", torn).status() == 403
+    }
+
+    expect sue.post("{plan}/reopen?revision=2", torn).status() == 200
+    expect sue.get(plan).text_at("status") == "open"
+
+    again = sue.post("{plan}/reopen?revision=1", torn)
+    expect again.status() == 409 and again.text_at("error") == "not_sealed"
+    expect history_of(plan) == "{resealed}, sue reopened 2"
+  })
+}
+
 test "a reopened plan has to pass again, under the limits of the day" with scenarios {
   with_server(() => {
     (sue, plan) = (person("sue"), add_plan(staggered_stack()))
