@@ -379,6 +379,61 @@ test "a supervisor can reopen the revision that they name, if it's a number" wit
   })
 }
 
+type Change = revise | seal | reopen
+
+test "a change that names a revision is made to that one, or not at all" with scenarios {
+  (change, is_sealed) = (each(Change.all), each(false, true))
+  named = each("-2", "0", "1", "2", "3", "9223372036854775807", "", "2.5", "two")
+  with_server(() => {
+    (sue, plan) = (person("sue"), add_resealed_plan())
+    if not is_sealed { _ = sue.post("{plan}/reopen", torn) }
+    (was, history) = (sue.get(plan).body, history_of(plan))
+    reply = match change {
+      :revise => sue.put("{plan}?revision={named}", json.encode(sound_stack()))
+      :seal => sue.post("{plan}/seal?revision={named}", "")
+      :reopen => sue.post("{plan}/reopen?revision={named}", torn)
+    }
+
+    if named.to_int() is none {
+      expect reply.status() == 400 and reply.text_at("field") == "revision"
+    } else if is_sealed != (change is :reopen) {
+      expect reply.status() == 409
+      expect reply.text_at("error") == if is_sealed { "sealed" } else { "not_sealed" }
+    } else if named != "2" {
+      expect reply.status() == 409 and reply.text_at("error") == "stale_revision"
+    } else {
+      expect reply.status() == 200
+    }
+
+    is_refused = reply.status() != 200
+    expect (sue.get(plan).body == was) == is_refused and (history_of(plan) == history) == is_refused
+  })
+}
+
+test "a reopening that races with a correction never opens the corrected plan" with scenarios {
+  with_server(() => {
+    (sue, lee, plan) = (person("sue"), person("lee"), add_plan(sound_stack()))
+    _ = lee.post("{plan}/seal", "")
+    delay = each(0ms, 1s)
+    _ = simulate(
+      only: [],
+      () => tasks.all(
+        () => {
+          _ = tasks.sleep(delay)
+          sue.post("{plan}/reopen?revision=1", torn)
+        },
+        () => {
+          _ = sue.post("{plan}/reopen?revision=1", torn)
+          _ = lee.put(plan, json.encode(sound_stack()))
+          lee.post("{plan}/seal", "")
+        },
+      ),
+    )
+
+    expect sue.get(plan).text_at("status") == "sealed" and history_of(plan) == resealed
+  })
+}
+
 test "a reopened plan has to pass again, under the limits of the day" with scenarios {
   with_server(() => {
     (sue, plan) = (person("sue"), add_plan(staggered_stack()))
