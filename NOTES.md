@@ -19,7 +19,8 @@
 3. A pallet that's refused has every box at fault named, and no other, each with its true figures, even
    where boxes overlap. So a box that can bear its true load is never blamed for crush, and a plan that
    passes is never refused.
-4. A sealed plan doesn't change until it's reopened, and then it has to pass again.
+4. A sealed plan doesn't change until it's reopened, and then it has to pass again. A reopening that
+   names a revision never opens a different one.
 5. Only a supervisor reopens a plan or sets the limits.
 6. Every change and every refused seal is recorded, with who made it and when. The record says what
    really happened, and is never rewritten.
@@ -50,4 +51,7 @@
 - An unsafe plan can be stored. It's checked only when someone asks for a check or a seal.
 - A refused seal is in the history, with its limits and the boxes at fault. A mere check isn't. A stored
   refusal is shown as it was written, even if a check would give other figures today.
-- Reopening needs a reason, of up to 500 characters. It ignores `?revision=`. Plans are never deleted.
+- Reopening needs a reason, of up to 500 characters. Plans are never deleted.
+- A request that finds a plan in the wrong state gets `sealed` or `not_sealed`, whichever revision it names.
+- `?revision=` names a revision and not a seal. If a plan is reopened and sealed again without being
+  revised, the same number still reopens it.

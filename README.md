@@ -71,7 +71,7 @@ With lighter tins it's sealed, and stays so until Sue reopens it:
 - `load_g` is a box's true load, which is what dividing by contact area gives with no rounding, rounded
   up to a gram. It exceeds `max_load_g` just when there's a `crush` fault. **An excess of less than a
   milligram may be let pass,** and left out of `load_g`. A milligram or more never is.
-- Add `?revision=N` to a plan's `PUT` or seal to be sure of acting on the revision that you saw.
+- Add `?revision=N` to a plan's `PUT`, seal or reopening to be sure of acting on the revision that you saw.
 - An error is `{"error": CODE, "message": …}`. A 409's code is usually `sealed`, `not_sealed` or
   `stale_revision`, and a 400 names the bad `field`.
 - A list is `{"items": […], "next": …}`. Pass `next` as `?from=` until it's null. `?limit=` is up to 200.
@@ -112,7 +112,8 @@ nothing of records that were saved before a rule was added.
 **Proved of what today's routes do with the data:**
 - A request to seal an open plan seals it if it passes, and otherwise records a refusal. One to revise an
   open plan saves the stack that it's given, and one to reopen a sealed plan opens it and records the
-  reason. Nothing but a stale `?revision=` turns the first two away.
+  reason. Nothing but a stale `?revision=` turns any of them away, and that always does. So a reopening
+  that names a revision never opens a different one.
 - The JSON of a refusal has just the limits and the boxes that were recorded, and its status becomes 422.
 - A check shows the revision, the figures and the verdict that a seal would go by.
 - Each entry of a plan's history shows one of that plan's events, with a refusal's boxes and figures.

@@ -16,6 +16,7 @@
 // - A pallet passes with a box on one that isn't given its weight. See
 //   `inspection.no_contact_is_missed`.
 // - A plan that passes is refused, or a refusal goes unrecorded. See the claims on `plans.seal`.
+// - A reopening that names a revision opens another. See the claims on `plans.reopen`.
 // - A seal's reply differs from what was recorded. See `plan_routes.try_to_seal`.
 // - A token gets the role of another list. See the claim on `Roster.sign_in`.
 // - A plan that fails its check is sealed, or a sealed plan changes. `State.rules` rules out these

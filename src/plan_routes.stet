@@ -188,9 +188,17 @@ spec fn names(response: Response, limits: Limits, at_fault: [Finding]) -> Bool {
 
 data Reopening is Json { reason: Reason }
 
-fn reopen(caller: Supervisor, request: Request, id: Str, reopening: Reopening) -> Response {
+fn reopen(
+  caller: Supervisor,
+  request: Request,
+  id: Str,
+  seen: Seen,
+  reopening: Reopening,
+) -> Response {
+  claim before plans.reopen(seen_revision: named) { named == seen.revision }
+
   database.write(request, caller, (state, tx) => {
-    plans.reopen(edit state, tx, id, reopening.reason)
+    plans.reopen(edit state, tx, id, seen.revision, reopening.reason)
     http.json_of(200, view_of(state, id))
   })
 }

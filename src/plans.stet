@@ -77,11 +77,16 @@ pub fn seal(edit state: State, tx: Tx, id: Str, seen_revision: Int?) -> Verdict 
   :sealed
 }
 
-pub fn reopen(edit state: State, tx: Tx, id: Str, reason: Reason) {
-  claim succeeds == is_sealed(old state, id)
+pub fn reopen(edit state: State, tx: Tx, id: Str, seen_revision: Int?, reason: Reason) {
+  claim succeeds == (is_sealed(old state, id) and is_as_seen(old state, id, seen_revision))
   claim state.plans.differs_only_at((old state).plans, id)
   claim if succeeds {
     not is_sealed(state, id) and added_action(old state, state, id) == some(Action.reopened(reason))
+  }
+
+  // A reopening that names a revision never opens a different one.
+  claim if seen_revision is some(seen) and is_sealed(old state, id) and not is_sealed(state, id) {
+    state.plans.row(id)?.revision == some(seen)
   }
 
   plan = find(state, id)
@@ -89,19 +94,23 @@ pub fn reopen(edit state: State, tx: Tx, id: Str, reason: Reason) {
     fail error.conflict("the plan isn't sealed", code: "not_sealed")
   }
 
+  check_revision(plan, seen_revision)
   state.plans.put(id, Plan { ..plan, seal: none })
   record(edit state, tx, id, plan.revision, :reopened(reason))
 }
 
-// A caller may say which revision they saw, so as not to act on a colleague's later one.
 fn find_to_change(state: State, id: Str, seen_revision: Int?) -> Plan {
   plan = find(state, id)
   if plan.seal is not none { fail error.conflict("the plan is sealed", code: "sealed") }
+  check_revision(plan, seen_revision)
+  plan
+}
+
+// A caller may say which revision they saw, so as not to act on a colleague's later one.
+fn check_revision(plan: Plan, seen_revision: Int?) {
   if seen_revision is some(seen) and seen != plan.revision {
     fail error.conflict("that isn't the plan's current revision", code: "stale_revision")
   }
-
-  plan
 }
 
 fn record(edit state: State, tx: Tx, id: Str, revision: Int, take action: Action) {
@@ -109,10 +118,14 @@ fn record(edit state: State, tx: Tx, id: Str, revision: Int, take action: Action
   state.history.insert((id, state.history.count_under(id)), event)
 }
 
-// The plan exists, it's open, and it's at the revision that the caller saw, if they named one.
 pub spec fn may_change(state: State, id: Str, seen_revision: Int?) -> Bool {
+  not is_sealed(state, id) and is_as_seen(state, id, seen_revision)
+}
+
+// The plan exists, and it's at the revision that the caller saw, if they named one.
+spec fn is_as_seen(state: State, id: Str, seen_revision: Int?) -> Bool {
   plan = state.plans.row(id) else return false
-  plan.seal is none and (seen_revision is none or seen_revision == some(plan.revision))
+  seen_revision is none or seen_revision == some(plan.revision)
 }
 
 pub spec fn is_sealed(state: State, id: Str) -> Bool {
