@@ -4,12 +4,6 @@
 - **Should a box get support from one of its own layer that it lies on?** Today it doesn't, since it
   passes that box no weight. Both are named for `overlap`, and the upper one may be named for `support`
   too, though listing it in a later layer could mend both faults.
-- **Should a leaning column pass?** It's settled that tipping isn't checked, but that was asked about
-  support limits of 50% or less, and higher ones allow it too. At 70%, six 400 mm boxes that are each set
-  100 mm further out are sealed, and would fall. The alternative is to check centres of gravity.
-- **Should repeated refusals be limited?** Each is recorded in full and kept for good, which takes about
-  300 KB for the largest plan. A signed-in client that retries in a loop can write some 15 MB a second,
-  until the disk is full. The alternative is a rate limit, or not recording a refusal that repeats the last.
 
 ## What must always hold
 1. A pallet is sealed only if every box is supported enough, overhangs no more than is allowed, and
@@ -49,8 +43,9 @@
   characters, and references needn't be unique. Sizes are 1 to 10,000 mm, and positions are within
   10,000 mm of the corner. A box weighs 1 g to 10 t, and can bear 0 to 1,000 t.
 - An unsafe plan can be stored. It's checked only when someone asks for a check or a seal.
-- A refused seal is in the history, with its limits and the boxes at fault. A mere check isn't. A stored
-  refusal is shown as it was written, even if a check would give other figures today.
+- Each refused seal is in the history, with its limits and the boxes at fault, however often it's
+  repeated. A mere check isn't. A stored refusal is shown as it was written, even if a check would give
+  other figures today.
 - Reopening needs a reason, of up to 500 characters. Plans are never deleted.
 - A request that finds a plan in the wrong state gets `sealed` or `not_sealed`, whichever revision it names.
 - `?revision=` names a revision and not a seal. If a plan is reopened and sealed again without being

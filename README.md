@@ -3,8 +3,8 @@ An HTTP service that checks how a pallet is stacked, for support, overhang and c
 plan that passes, and names the boxes at fault in one that doesn't. Only a supervisor can reopen a
 sealed plan. NOTES.md has the finer rules.
 
-**Tipping isn't checked.** A box that has enough support passes even if its centre is over thin air,
-and so does a leaning column of such boxes.
+**Tipping isn't checked,** at any support limit. A box that has enough support passes even if its centre
+is over thin air, and so does a leaning column of such boxes.
 
 ## Running it
     stet build
@@ -15,6 +15,8 @@ and so does a leaning column of such boxes.
 Each variable is a comma-separated list of `name:token` pairs. Use random tokens of 16 bytes or more,
 and restart to change them. It listens on `HOST` and `PORT` (127.0.0.1:8080), and keeps its data in the
 folder `DATA` (data/). If it's called by a host name, list that in `HOSTS`.
+
+The data only grows, since every revision and every refusal is kept for good.
 
 ## Trying it
 Here a box of 12 kg sits on one that can bear 10 kg:
