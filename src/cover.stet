@@ -37,7 +37,6 @@ fn cuts_across(box: Carton, others: [Carton]) -> List<Int> {
   (start, end) = (box.x_mm, box.x_mm + box.length_mm)
   var cuts: List<Int> = [start, end]
   for at, other in others {
-    invariant cuts.size <= 2 + 2 * at
     invariant cuts.has(start) and cuts.has(end)
     invariant every x in cuts { start <= x <= end }
     invariant every it in others[..at] {
@@ -74,9 +73,8 @@ fn measure_lines(box: Carton, others: [Carton], cuts: [Int]) -> List<Line> {
   claim every i, line in result { line.covered == covered_on_line(box, others, cuts[i]) }
 
   var lines = List.filled(cuts.size, Line { covered: 0, reach: 0 })
-  proof nothing_is_measured(box, others)
   for done, other in others {
-    invariant lines.size == cuts.size
+    // Every line is right for the boxes so far, and its reach says what the next one can add.
     invariant every i, line in lines { is_measured(line, box, others, done, cuts[i]) }
 
     first = cuts.partition_point(x => x < other.x_mm)

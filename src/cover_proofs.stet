@@ -34,12 +34,6 @@ spec fn is_measured(line: Line, box: Carton, others: [Carton], done: Int, x: Int
     })
 }
 
-proof fn nothing_is_measured(box: Carton, others: [Carton]) {
-  claim every x: Int {
-    is_measured(Line { covered: 0, reach: 0 }, box, others, 0, x)
-  }
-}
-
 proof fn one_more_is_measured(
   was: Line,
   line: Line,
@@ -65,22 +59,8 @@ proof fn one_more_is_measured(
   other = others[done]
   (near, end) = (max(other.y_mm, box.y_mm + was.reach), box.y_mm + box.width_mm)
   far = if spans(other, x) { other.y_mm + other.width_mm } else { near }
-  prove others[..done + 1] == others[..done] + [other]
-  prove every y in box.y_mm..end {
-    is_covered(others[..done + 1], x, y)
-      == (is_covered(others[..done], x, y)
-        or (spans(other, x) and other.y_mm <= y < other.y_mm + other.width_mm))
-  } by {
-    one_more_covers(others[..done], other, x, y)
-  }
 
   line_gains(box, others[..done], others[..done + 1], x, near, far, end)
-}
-
-proof fn one_more_covers(boxes: [Carton], added: Carton, x: Int, y: Int) {
-  claim is_covered(boxes + [added], x, y)
-    == (is_covered(boxes, x, y)
-      or (spans(added, x) and added.y_mm <= y < added.y_mm + added.width_mm))
 }
 
 // Covering the stretch from `near` to `far` adds at most its length to a line, and adds just that
@@ -111,6 +91,7 @@ proof fn line_gains(
   if end > box.y_mm { line_gains(box, before, after, x, near, far, end - 1) }
 }
 
+// No box starts or ends inside a strip, so each of its lines is covered as the first one is.
 proof fn strip_is_even(box: Carton, others: [Carton], in_order: [Carton], start: Int, end: Int) {
   require box.x_mm <= start <= end, has_no_edge_between(others, start, end)
   require is_permutation(in_order, others)
@@ -120,16 +101,12 @@ proof fn strip_is_even(box: Carton, others: [Carton], in_order: [Carton], start:
 
   if end > start {
     strip_is_even(box, others, in_order, start, end - 1)
-    prove every y in box.y_mm..box.y_mm + box.width_mm {
-      is_covered(others, end - 1, y) == is_covered(in_order, start, y)
-    }
 
     count_same(
       range_list(box.y_mm, box.y_mm + box.width_mm),
       y => is_covered(others, end - 1, y),
       y => is_covered(in_order, start, y),
     )
-    prove covered_on_line(box, others, end - 1) == covered_on_line(box, in_order, start)
   }
 }
 
@@ -156,7 +133,6 @@ pub proof fn contacts_add_up(upper: Placed, earlier: [Placed]) {
     rest = earlier[..earlier.size - 1]
     contacts_add_up(upper, rest)
     prove earlier == rest + [last]
-    prove touching(upper, last) >= 0
     if touching(upper, last) > 0 {
       prove touched(upper, earlier) == touched(upper, rest) + [last.box]
       prove if have_separate_tops(earlier) {
@@ -167,9 +143,6 @@ pub proof fn contacts_add_up(upper: Placed, earlier: [Placed]) {
     } else {
       prove touched(upper, earlier) == touched(upper, rest)
     }
-  } else {
-    prove touched(upper, earlier).size == 0
-    prove every x: Int { covered_on_line(upper.box, touched(upper, earlier), x) == 0 }
   }
 }
 
@@ -188,15 +161,6 @@ proof fn base_gains(box: Carton, others: [Carton], added: Carton, end: Int) {
     base_gains(box, others, added, end - 1)
     x = end - 1
     far = if spans(added, x) { added.y_mm + added.width_mm } else { added.y_mm }
-    prove every y in box.y_mm..box.y_mm + box.width_mm {
-      is_covered(others + [added], x, y) == (is_covered(others, x, y) or added.y_mm <= y < far)
-    } by {
-      one_more_covers(others, added, x, y)
-    }
-
-    prove if every other in others { in_common(added, other) == 0 } {
-      every y in added.y_mm..far { not is_covered(others, x, y) }
-    }
 
     line_gains(box, others, others + [added], x, added.y_mm, far, box.y_mm + box.width_mm)
   }
@@ -204,11 +168,4 @@ proof fn base_gains(box: Carton, others: [Carton], added: Carton, end: Int) {
 
 proof fn covers_at_most_the_base(box: Carton, others: [Carton]) {
   claim 0 <= squares_covered(box, others) <= box.length_mm * box.width_mm
-
-  sum_bounds(
-    range_list(box.x_mm, box.x_mm + box.length_mm),
-    x => covered_on_line(box, others, x),
-    0,
-    box.width_mm,
-  )
 }

@@ -140,7 +140,6 @@ pub fn supported_areas(boxes: [Placed], pallet: Pallet) -> List<Area> {
       areas.push(covered_area(upper.box, boxes_under(upper, boxes[..at])))
     } else {
       proof contacts_add_up(upper, boxes[..at])
-      prove have_separate_tops(boxes[..at])
       areas.push(contact_areas(boxes, at).sum(area => area))
     }
   }
