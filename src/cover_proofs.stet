@@ -110,16 +110,6 @@ proof fn strip_is_even(box: Carton, others: [Carton], in_order: [Carton], start:
   }
 }
 
-// No two boxes have their tops at one height and in one place.
-spec fn have_separate_tops(boxes: [Placed]) -> Bool {
-  every at, later in boxes {
-    every earlier in boxes[..at] {
-      earlier.bottom + earlier.box.height_mm != later.bottom + later.box.height_mm
-        or in_common(later.box, earlier.box) == 0
-    }
-  }
-}
-
 // A box's contacts add up to at least what's held up, and to just that if they can't coincide.
 pub proof fn contacts_add_up(upper: Placed, earlier: [Placed]) {
   decreases earlier.size

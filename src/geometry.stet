@@ -116,47 +116,27 @@ fn contact_area(upper: Placed, lower: Placed) -> Area {
   }
 }
 
-// Returns how much of each box's base rests on something. Only the first layer stands on the deck.
-// A later box with no box beneath it has no support, since the plan then has it in mid-air.
-pub fn supported_areas(boxes: [Placed], pallet: Pallet) -> List<Area> {
-  require boxes.size <= max_boxes
+// Only the first layer stands on the deck. A later box with no box beneath it has no support, since
+// the plan then has it in mid-air. `has_overlap` says whether any two boxes of the stack collide.
+pub fn supported_area(boxes: [Placed], at: Int, pallet: Pallet, has_overlap: Bool) -> Int {
+  require 0 <= at < boxes.size <= max_boxes
   claim never panics
-  claim result.size == boxes.size
-  claim every at, area in result { area == held_up(boxes, at, pallet) }
-  claim every at, area in result { area <= boxes[at].box.length_mm * boxes[at].box.width_mm }
-
-  // Adding up a box's contacts is quicker, but it's only right if they can't coincide.
-  may_coincide = any_tops_coincide(boxes)
-  var areas = List<Area>()
-  for at, upper in boxes {
-    invariant areas.size == at
-    invariant every i, area in areas { area == held_up(boxes, i, pallet) }
-    invariant every i, area in areas { area <= boxes[i].box.length_mm * boxes[i].box.width_mm }
-
-    proof covers_at_most_the_base(upper.box, touched(upper, boxes[..at]))
-    if upper.layer == 1 {
-      areas.push(area_over_deck(upper.box, pallet))
-    } else if may_coincide {
-      areas.push(covered_area(upper.box, boxes_under(upper, boxes[..at])))
-    } else {
-      proof contacts_add_up(upper, boxes[..at])
-      areas.push(contact_areas(boxes, at).sum(area => area))
-    }
+  claim 0 <= result <= 100_000_000 * boxes.size
+  claim if has_overlap or have_separate_tops(boxes) {
+    result == held_up(boxes, at, pallet)
+      and result <= boxes[at].box.length_mm * boxes[at].box.width_mm
   }
 
-  areas
-}
-
-fn any_tops_coincide(boxes: [Placed]) -> Bool {
-  claim result == not have_separate_tops(boxes)
-
-  for at, later in boxes {
-    for earlier in boxes[..at] {
-      if earlier.top() == later.top() and shared_area(later.box, earlier.box) > 0 { return true }
-    }
+  upper = boxes[at]
+  if upper.layer == 1 { return area_over_deck(upper.box, pallet) }
+  proof covers_at_most_the_base(upper.box, touched(upper, boxes[..at]))
+  if has_overlap {
+    return covered_area(upper.box, boxes_under(upper, boxes[..at]))
   }
 
-  false
+  // No two contacts coincide, so they can just be added up, which is quicker.
+  proof contacts_add_up(upper, boxes[..at])
+  contact_areas(boxes, at).sum(area => area)
 }
 
 fn boxes_under(upper: Placed, earlier: [Placed]) -> List<Carton> {
@@ -224,6 +204,16 @@ spec fn covered_on_line(box: Carton, others: [Carton], x: Int) -> Int {
 spec fn is_covered(boxes: [Carton], x: Int, y: Int) -> Bool {
   any box in boxes {
     box.x_mm <= x < box.x_mm + box.length_mm and box.y_mm <= y < box.y_mm + box.width_mm
+  }
+}
+
+// No two boxes have their tops at one height and in one place.
+pub spec fn have_separate_tops(boxes: [Placed]) -> Bool {
+  every at, later in boxes {
+    every earlier in boxes[..at] {
+      earlier.bottom + earlier.box.height_mm != later.bottom + later.box.height_mm
+        or in_common(later.box, earlier.box) == 0
+    }
   }
 }
 

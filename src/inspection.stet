@@ -1,7 +1,7 @@
 // Measures each box of a stack, and says which are at fault.
 import json { Json }
 import ./crush
-import ./geometry { Area, Placed }
+import ./geometry { Placed }
 import ./limits { Limits }
 import ./stack { Label, Pallet, Stack, max_boxes }
 
@@ -45,11 +45,13 @@ pub fn inspect(stack: Stack, limits: Limits) -> List<Finding> {
 
   boxes = geometry.place(stack)
   loads_g = crush.loads_g(boxes)
-  supported = geometry.supported_areas(boxes, stack.pallet)
-  List.filled_by(
-    boxes.size,
-    at => inspect_box(boxes, at, supported[at], loads_g[at], stack.pallet, limits),
-  )
+  overlaps = List.filled_by(boxes.size, at => first_collision(boxes, at))
+  has_overlap = overlaps.any(other => other is not none)
+  proof only_an_overlap_shares_a_top(stack)
+  prove has_overlap or geometry.have_separate_tops(boxes)
+  List.filled_by(boxes.size, at => {
+    inspect_box(boxes, at, overlaps[at], has_overlap, loads_g[at], stack.pallet, limits)
+  })
 }
 
 pub fn passes(findings: [Finding]) -> Bool {
@@ -121,10 +123,19 @@ pub proof fn no_contact_is_missed(stack: Stack, limits: Limits) {
   }
 }
 
+// Two boxes whose tops coincide are in one layer, or else one would have come to rest on the other.
+proof fn only_an_overlap_shares_a_top(stack: Stack) {
+  spec boxes = geometry.place(stack)
+  claim if every at in 0..boxes.size { not is_crowded(boxes, at) } {
+    geometry.have_separate_tops(boxes)
+  }
+}
+
 fn inspect_box(
   boxes: [Placed],
   at: Int,
-  supported: Area,
+  overlaps: Label?,
+  has_overlap: Bool,
   load_g: Int,
   pallet: Pallet,
   limits: Limits,
@@ -132,17 +143,16 @@ fn inspect_box(
   require 0 <= at < boxes.size <= max_boxes
   claim never panics
   claim result.load_g == load_g
-  claim if supported == geometry.held_up(boxes, at, pallet) {
-    is_right(result, boxes, at, pallet, limits) and has_true_figures(result, boxes, at, pallet)
-  }
-
   claim explains_its_faults(result, limits)
-  claim if supported <= boxes[at].box.length_mm * boxes[at].box.width_mm {
-    0 <= result.support_percent <= 100
+  claim if names_first_overlap(overlaps, boxes, at)
+      and (has_overlap or geometry.have_separate_tops(boxes)) {
+    is_right(result, boxes, at, pallet, limits)
+      and has_true_figures(result, boxes, at, pallet)
+      and 0 <= result.support_percent <= 100
   }
 
   Placed { box, layer, bottom } = boxes[at]
-  overlaps = first_collision(boxes, at)
+  supported = geometry.supported_area(boxes, at, pallet, has_overlap)
   support_percent = 100 * supported / geometry.base_area(box)
   overhang_mm = geometry.overhang(box, pallet)
 
