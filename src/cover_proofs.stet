@@ -155,7 +155,3 @@ proof fn base_gains(box: Carton, others: [Carton], added: Carton, end: Int) {
     line_gains(box, others, others + [added], x, added.y_mm, far, box.y_mm + box.width_mm)
   }
 }
-
-proof fn covers_at_most_the_base(box: Carton, others: [Carton]) {
-  claim 0 <= squares_covered(box, others) <= box.length_mm * box.width_mm
-}

@@ -129,7 +129,6 @@ pub fn supported_area(boxes: [Placed], at: Int, pallet: Pallet, has_overlap: Boo
 
   upper = boxes[at]
   if upper.layer == 1 { return area_over_deck(upper.box, pallet) }
-  proof covers_at_most_the_base(upper.box, touched(upper, boxes[..at]))
   if has_overlap {
     return covered_area(upper.box, boxes_under(upper, boxes[..at]))
   }

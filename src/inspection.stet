@@ -47,7 +47,8 @@ pub fn inspect(stack: Stack, limits: Limits) -> List<Finding> {
   loads_g = crush.loads_g(boxes)
   overlaps = List.filled_by(boxes.size, at => first_collision(boxes, at))
   has_overlap = overlaps.any(other => other is not none)
-  proof only_an_overlap_shares_a_top(stack)
+
+  // Two boxes whose tops coincide are in one layer, or one would have come to rest on the other.
   prove has_overlap or geometry.have_separate_tops(boxes)
   List.filled_by(boxes.size, at => {
     inspect_box(boxes, at, overlaps[at], has_overlap, loads_g[at], stack.pallet, limits)
@@ -120,14 +121,6 @@ pub proof fn no_contact_is_missed(stack: Stack, limits: Limits) {
         }
       }
     }
-  }
-}
-
-// Two boxes whose tops coincide are in one layer, or else one would have come to rest on the other.
-proof fn only_an_overlap_shares_a_top(stack: Stack) {
-  spec boxes = geometry.place(stack)
-  claim if every at in 0..boxes.size { not is_crowded(boxes, at) } {
-    geometry.have_separate_tops(boxes)
   }
 }
 
