@@ -1,15 +1,13 @@
 # Notes
 
 ## Open questions about the spec
-- **Should a box get support from one of its own layer that it lies on?** Today it doesn't, since it
-  passes that box no weight. Both are named for `overlap`, and the upper one may be named for `support`
-  too, though listing it in a later layer could mend both faults.
+None.
 
 ## What must always hold
 1. A pallet is sealed only if every box is supported enough, overhangs no more than is allowed, and
    can bear the weight on it, by the limits in force at that moment. A box's true load is what dividing
    by contact area gives with no rounding, and one that's over by a milligram or more is always at fault.
-2. Weight is passed down by contact area, and none of it is lost or counted twice.
+2. Weight is passed down by contact area, and none of it is lost or counted twice, at any tolerance.
 3. A pallet that's refused has every box at fault named, and no other, each with its true figures, even
    where boxes overlap. So a box that can bear its true load is never blamed for crush, and a plan that
    passes is never refused.
@@ -18,27 +16,39 @@
 5. Only a supervisor reopens a plan or sets the limits.
 6. Every change and every refused seal is recorded, with who made it and when. The record says what
    really happened, and is never rewritten.
+7. In a pallet that passes, a box is held up just where it passes weight down, never across a gap wider
+   than the tolerance, and never through another box.
+8. At a tolerance of 0, every verdict and figure is what it was before there was a tolerance.
 
 ## Other rules
 - There's one warehouse. Everyone who's signed in sees every plan, and may revise or seal any open one.
   A supervisor can do all that a loader can.
 - A name or a token that's listed as both a loader's and a supervisor's stops the server from starting.
 - A box is lowered until it meets the highest box beneath it from any earlier layer, so uneven columns
-  each stack up at their own height. It touches only the boxes whose tops are at that height, to the
-  millimetre. So a box that's 1 mm shorter than its neighbour carries none of a box across both.
-- A box may reach out over a lower one of its own layer, if there's a gap between them. If it lies on
-  that box, both get `overlap`, and it has to be listed in a later layer.
+  each stack up at their own height. The height tolerance doesn't change where it comes to rest.
+- Each part of a box's base touches the highest box of an earlier layer under that part, if that box's
+  top is no more than the tolerance below the base. So a thin pad hides what's under it. Where
+  overlapping boxes tie for highest, it touches them all.
+- A box may reach out over a lower one of its own layer, if the gap between them is more than the
+  tolerance. Otherwise it lies on that box, so both get `overlap`, and it has to be listed in a later
+  layer. It gets no support from that box, and passes it no weight.
 - Only the first layer stands on the pallet, which counts as a solid deck. A later box with no box
   beneath it has no support, and the part of a first-layer box that's past the edge has none either.
 - Overhang is measured from the pallet's edge for every layer, on the side where it's greatest.
 - A box passes all of its weight to the boxes that it touches, even if part of it rests on nothing.
-  Its own weight doesn't count toward its load.
+  Its own weight doesn't count toward its load, and the size of a gap doesn't affect a share.
 - A box that's exactly at a limit passes. Support is shown rounded down.
 - Above the first layer, a box's support is the share of its base that touches at least one box of an
   earlier layer. Each part counts once, so it's never over 100%. Its weight is still divided by its whole
   contact with each box, even where those overlap.
-- The support limit is 1 to 100%, and the overhang limit 0 to 10,000 mm. They start at 100% and 0 mm.
-- Stricter limits don't reopen a sealed pallet. Its seal shows the limits that it passed under.
+- A box's `gap_mm` is the widest gap between its base and a box that it touches, or 0 if there's none.
+- The support limit is 1 to 100%, the overhang limit 0 to 10,000 mm, and the height tolerance 0 to 50 mm.
+  They start at 100%, 0 mm and 0 mm. A request that sets the limits and leaves out the tolerance keeps
+  the one in force. A null tolerance is a bad value.
+- Changing the limits doesn't reopen a sealed pallet. Its seal shows the limits that it passed under.
+- Limits that were saved before there was a tolerance show it as 0, and the boxes of the refusals from
+  then show `gap_mm` 0.
+- At any tolerance, the largest plans are answered within about five seconds.
 - A plan has 1 to 1,000 boxes with different ids, and no empty layer. An id or a reference has up to 64
   characters, and references needn't be unique. Sizes are 1 to 10,000 mm, and positions are within
   10,000 mm of the corner. A box weighs 1 g to 10 t, and can bear 0 to 1,000 t.
