@@ -3,7 +3,7 @@
 // which `loads_g` allows for.
 part drift
 
-import ./geometry { Area, Placed }
+import ./geometry { Area, Resting }
 import ./stack { max_boxes }
 
 const picograms_per_gram = 1_000_000_000_000
@@ -16,8 +16,8 @@ const max_drift = max_boxes * max_boxes
 const heaviest: i128 = 10_000_000 * picograms_per_gram
 
 // Returns the load on each box, rounded up to a gram.
-pub fn loads_g(boxes: [Placed]) -> List<Int> {
-  require boxes.size <= max_boxes
+pub fn loads_g(boxes: [Resting]) -> List<Int> {
+  require boxes.size <= max_boxes, rest_on_earlier(boxes)
   claim never panics
   claim result.size == boxes.size
   claim every at, grams in result { is_rounded_load(grams, boxes, at) }
@@ -41,8 +41,8 @@ data Burden { load: i128, shares: List<i128> }
 
 // Returns a burden for each box. It works from the top down, so that a box has all of its load
 // before it passes any on.
-fn burdens(boxes: [Placed]) -> List<Burden> {
-  require boxes.size <= max_boxes
+fn burdens(boxes: [Resting]) -> List<Burden> {
+  require boxes.size <= max_boxes, rest_on_earlier(boxes)
   claim never panics
   claim result.size == boxes.size
   claim every burden in result { 0 <= burden.load <= boxes.size * heaviest }
@@ -50,14 +50,14 @@ fn burdens(boxes: [Placed]) -> List<Burden> {
   // A box's load is just what the boxes above pass to it, and it passes on that and its own weight.
   claim every at in 0..boxes.size { result[at].load == passed_to(result[at + 1..], at) }
   claim every at in 0..boxes.size {
-    is_divided(result[at].load + weight(boxes[at]), geometry.contacts(boxes, at), result[at].shares)
+    is_divided(result[at].load + weight(boxes[at]), contacts(boxes, at), result[at].shares)
   }
 
   var found = List.filled(boxes.size, Burden { load: 0, shares: [] })
   for at in reverse 0..boxes.size {
     invariant every i in at..boxes.size { found[i].load == passed_to(found[i + 1..], i) }
     invariant every i in at..boxes.size {
-      is_divided(found[i].load + weight(boxes[i]), geometry.contacts(boxes, i), found[i].shares)
+      is_divided(found[i].load + weight(boxes[i]), contacts(boxes, i), found[i].shares)
     }
 
     invariant every i in at..boxes.size { found[i].shares.size == i }
@@ -73,8 +73,8 @@ fn burdens(boxes: [Placed]) -> List<Burden> {
     prove passed_below(found[at + 1..], at) >= 0
     prove 0 <= passed_to(found[at + 1..], at) <= (boxes.size - at - 1) * heaviest
     load = found[at + 1..].sum(upper => upper.shares[at])
-    total = load + i128(boxes[at].box.weight_g) * picograms_per_gram
-    found[at] = Burden { load, shares: divide(total, geometry.contact_areas(boxes, at)) }
+    total = load + i128(boxes[at].weight_g) * picograms_per_gram
+    found[at] = Burden { load, shares: divide(total, boxes[at].contacts) }
   }
 
   found
@@ -115,25 +115,35 @@ fn divide(total: i128, areas: [Area]) -> List<i128> {
   shares
 }
 
+// Each box has an area, which may be 0, for every box before it.
+fn rest_on_earlier(boxes: [Resting]) -> Bool {
+  every at, box in boxes { box.contacts.size == at }
+}
+
+spec fn contacts(boxes: [Resting], at: Int) -> [Int] {
+  box = boxes.get(at) else return []
+  box.contacts
+}
+
 // A box's true load is what dividing by contact area gives with no rounding. It's `true_load`
 // grams over `true_load_parts`.
-pub spec fn true_load(boxes: [Placed], at: Int) -> Int { exactly_passed(boxes, at + 1, at) }
+pub spec fn true_load(boxes: [Resting], at: Int) -> Int { exactly_passed(boxes, at + 1, at) }
 
-pub spec fn true_load_parts(boxes: [Placed], at: Int) -> Int { parts(boxes, at + 1) }
+pub spec fn true_load_parts(boxes: [Resting], at: Int) -> Int { parts(boxes, at + 1) }
 
 // What the boxes from `first` onward pass to the box at `at`, in `parts(boxes, first)` to the gram.
 // The box at `first` passes `total * area / whole`, so the parts get `whole` times finer.
-spec fn exactly_passed(boxes: [Placed], first: Int, at: Int) -> Int {
+spec fn exactly_passed(boxes: [Resting], first: Int, at: Int) -> Int {
   decreases boxes.size - first
 
   upper = boxes.get(first) else return 0
-  total = exactly_passed(boxes, first + 1, first) + upper.box.weight_g * parts(boxes, first + 1)
-  area = geometry.contacts(boxes, first).get(at) else 0
+  total = exactly_passed(boxes, first + 1, first) + upper.weight_g * parts(boxes, first + 1)
+  area = contacts(boxes, first).get(at) else 0
   total * area + exactly_passed(boxes, first + 1, at) * whole_area(boxes, first)
 }
 
 // A common denominator for all that the boxes from `first` onward pass down.
-spec fn parts(boxes: [Placed], first: Int) -> Int {
+spec fn parts(boxes: [Resting], first: Int) -> Int {
   decreases boxes.size - first
   claim result >= 1
 
@@ -141,15 +151,15 @@ spec fn parts(boxes: [Placed], first: Int) -> Int {
 }
 
 // A box that rests on no other has nothing to divide by, so it counts as 1.
-spec fn whole_area(boxes: [Placed], at: Int) -> Int { max(geometry.contacts(boxes, at).sum(), 1) }
+spec fn whole_area(boxes: [Resting], at: Int) -> Int { max(contacts(boxes, at).sum(), 1) }
 
 // `grams` is the true load rounded up, except that less than a milligram may be left off.
-pub spec fn is_rounded_load(grams: Int, boxes: [Placed], at: Int) -> Bool {
+pub spec fn is_rounded_load(grams: Int, boxes: [Resting], at: Int) -> Bool {
   (load, per_gram) = (true_load(boxes, at), true_load_parts(boxes, at))
   (grams - 1) * per_gram < load and 1000 * load < (1000 * grams + 1) * per_gram
 }
 
-spec fn weight(placed: Placed) -> Int { placed.box.weight_g * 1_000_000_000_000 }
+spec fn weight(box: Resting) -> Int { box.weight_g * 1_000_000_000_000 }
 
 spec fn passed_to(uppers: [Burden], at: Int) -> Int {
   uppers.sum(upper => upper.shares.get(at) else 0)
@@ -173,21 +183,21 @@ spec fn is_divided(total: Int, areas: [Int], shares: [Int]) -> Bool {
 
 // No weight is lost or counted twice: all that reaches the boxes that rest on no other box, with
 // their own weight, is what the whole stack weighs.
-pub proof fn all_weight_reaches_the_bottom(boxes: [Placed]) {
-  require boxes.size <= max_boxes
-  claim weight_at_bottom(boxes, burdens(boxes), 0) == boxes.sum(placed => weight(placed))
+pub proof fn all_weight_reaches_the_bottom(boxes: [Resting]) {
+  require boxes.size <= max_boxes, rest_on_earlier(boxes)
+  claim weight_at_bottom(boxes, burdens(boxes), 0) == boxes.sum(box => weight(box))
 
   found = burdens(boxes)
   weight_is_kept_from(boxes, found, 0)
 }
 
 // Adds up the weight of, and on, each box from `first` onward that rests on no other.
-spec fn weight_at_bottom(boxes: [Placed], found: [Burden], first: Int) -> Int {
+spec fn weight_at_bottom(boxes: [Resting], found: [Burden], first: Int) -> Int {
   decreases boxes.size - first
 
-  placed = boxes.get(first) else return 0
+  box = boxes.get(first) else return 0
   burden = found.get(first) else return 0
-  own = if geometry.contacts(boxes, first).sum() > 0 { 0 } else { burden.load + weight(placed) }
+  own = if contacts(boxes, first).sum() > 0 { 0 } else { burden.load + weight(box) }
   own + weight_at_bottom(boxes, found, first + 1)
 }
 
@@ -196,22 +206,18 @@ spec fn passed_below(uppers: [Burden], first: Int) -> Int {
 }
 
 // The weight of the boxes from `first` onward has reached the bottom, or is on earlier boxes.
-proof fn weight_is_kept_from(boxes: [Placed], found: [Burden], first: Int) {
+proof fn weight_is_kept_from(boxes: [Resting], found: [Burden], first: Int) {
   require found.size == boxes.size, 0 <= first <= boxes.size
   require every at in 0..boxes.size {
     found[at].shares.size == at
       and found[at].load == passed_to(found[at + 1..], at)
       and found[at].shares.sum()
-        == if geometry.contacts(boxes, at).sum() > 0 {
-          found[at].load + weight(boxes[at])
-        } else {
-          0
-        }
+        == if contacts(boxes, at).sum() > 0 { found[at].load + weight(boxes[at]) } else { 0 }
   }
 
   decreases boxes.size - first
   claim weight_at_bottom(boxes, found, first) + passed_below(found[first..], first)
-    == boxes[first..].sum(placed => weight(placed))
+    == boxes[first..].sum(box => weight(box))
 
   if first < boxes.size {
     weight_is_kept_from(boxes, found, first + 1)

@@ -6,20 +6,17 @@
 part of crush
 
 // This is what `burdens` claims of its result.
-spec fn are_burdens(boxes: [Placed], found: [Burden]) -> Bool {
+spec fn are_burdens(boxes: [Resting], found: [Burden]) -> Bool {
   found.size == boxes.size and every at in 0..boxes.size {
-    found[at].load == passed_to(found[at + 1..], at)
-      and is_divided(
-        found[at].load + weight(boxes[at]),
-        geometry.contacts(boxes, at),
-        found[at].shares,
-      )
+    boxes[at].contacts.size == at
+      and found[at].load == passed_to(found[at + 1..], at)
+      and is_divided(found[at].load + weight(boxes[at]), contacts(boxes, at), found[at].shares)
   }
 }
 
 // How much more than the true amount the boxes from `first` onward pass to the box at `at`, in
 // `parts(boxes, first)` to the picogram.
-spec fn drift(boxes: [Placed], found: [Burden], first: Int, at: Int) -> Int {
+spec fn drift(boxes: [Resting], found: [Burden], first: Int, at: Int) -> Int {
   opaque
 
   require 0 <= first <= found.size
@@ -29,7 +26,7 @@ spec fn drift(boxes: [Placed], found: [Burden], first: Int, at: Int) -> Int {
 }
 
 // Adds up that drift, without its sign, for the lowest `count` boxes.
-spec fn total_drift(boxes: [Placed], found: [Burden], first: Int, count: Int) -> Int {
+spec fn total_drift(boxes: [Resting], found: [Burden], first: Int, count: Int) -> Int {
   require 0 <= first <= found.size
   decreases count
   claim result >= 0
@@ -42,7 +39,7 @@ spec fn magnitude(n: Int) -> Int { max(n, -n) }
 
 // Taking `max_drift` off a load leaves no more than the true one, and far less than a milligram
 // under.
-proof fn rounds_right(grams: Int, boxes: [Placed], found: [Burden], at: Int) {
+proof fn rounds_right(grams: Int, boxes: [Resting], found: [Burden], at: Int) {
   require are_burdens(boxes, found), 0 <= at < boxes.size <= max_boxes
   require (grams - 1) * picograms_per_gram
     < found[at].load - max_drift
@@ -54,7 +51,7 @@ proof fn rounds_right(grams: Int, boxes: [Placed], found: [Burden], at: Int) {
   scaled_le(per_gram, (grams - 1) * picograms_per_gram + 1, least)
 }
 
-proof fn load_is_near_true(boxes: [Placed], found: [Burden], at: Int) {
+proof fn load_is_near_true(boxes: [Resting], found: [Burden], at: Int) {
   require are_burdens(boxes, found), 0 <= at < boxes.size <= max_boxes
   claim (found[at].load - max_drift) * true_load_parts(boxes, at)
     <= picograms_per_gram * true_load(boxes, at)
@@ -64,7 +61,7 @@ proof fn load_is_near_true(boxes: [Placed], found: [Burden], at: Int) {
   prove magnitude(drift(boxes, found, at + 1, at)) <= total_drift(boxes, found, at + 1, at + 1)
 }
 
-proof fn total_drift_is_small(boxes: [Placed], found: [Burden], first: Int) {
+proof fn total_drift_is_small(boxes: [Resting], found: [Burden], first: Int) {
   require are_burdens(boxes, found), 0 <= first <= boxes.size <= max_boxes
   decreases boxes.size - first
   claim total_drift(boxes, found, first, first)
@@ -94,7 +91,7 @@ proof fn scaled_le(factor: Int, a: Int, b: Int) {
   claim factor * a <= factor * b
 }
 
-proof fn no_drift_at_the_top(boxes: [Placed], found: [Burden], count: Int) {
+proof fn no_drift_at_the_top(boxes: [Resting], found: [Burden], count: Int) {
   require found.size == boxes.size
   decreases count
   claim total_drift(boxes, found, boxes.size, count) == 0
@@ -102,14 +99,13 @@ proof fn no_drift_at_the_top(boxes: [Placed], found: [Burden], count: Int) {
   if count > 0 { no_drift_at_the_top(boxes, found, count - 1) }
 }
 
-proof fn total_drift_grows(boxes: [Placed], found: [Burden], first: Int, count: Int) {
+proof fn total_drift_grows(boxes: [Resting], found: [Burden], first: Int, count: Int) {
   require are_burdens(boxes, found), 0 <= count <= first < boxes.size
   decreases count
   claim total_drift(boxes, found, first, count)
     <= whole_area(boxes, first) * total_drift(boxes, found, first + 1, count)
       + count * parts(boxes, first)
-      + magnitude(drift(boxes, found, first + 1, first))
-        * geometry.contacts(boxes, first)[..count].sum()
+      + magnitude(drift(boxes, found, first + 1, first)) * contacts(boxes, first)[..count].sum()
 
   if count > 0 {
     total_drift_grows(boxes, found, first, count - 1)
@@ -119,19 +115,19 @@ proof fn total_drift_grows(boxes: [Placed], found: [Burden], first: Int, count: 
 
 // When the box at `first` passes its weight on, a lower one keeps the drift that it had, and gains
 // up to a picogram and its share of that box's drift.
-proof fn drift_grows(boxes: [Placed], found: [Burden], first: Int, at: Int) {
+proof fn drift_grows(boxes: [Resting], found: [Burden], first: Int, at: Int) {
   require are_burdens(boxes, found), 0 <= at < first < boxes.size
   claim magnitude(drift(boxes, found, first, at))
     <= whole_area(boxes, first) * magnitude(drift(boxes, found, first + 1, at))
       + parts(boxes, first)
-      + magnitude(drift(boxes, found, first + 1, first)) * geometry.contacts(boxes, first)[at]
+      + magnitude(drift(boxes, found, first + 1, first)) * contacts(boxes, first)[at]
 
   (whole, per) = (whole_area(boxes, first), parts(boxes, first + 1))
-  (area, share) = (geometry.contacts(boxes, first)[at], found[first].shares[at])
+  (area, share) = (contacts(boxes, first)[at], found[first].shares[at])
   total = found[first].load + weight(boxes[first])
   rounding = share * whole - total * area
   prove area >= 0
-  prove is_fair_share(share, total, area, geometry.contacts(boxes, first).sum())
+  prove is_fair_share(share, total, area, contacts(boxes, first).sum())
   prove drift(boxes, found, first, at)
     == whole * drift(boxes, found, first + 1, at)
       + per * rounding

@@ -4,7 +4,7 @@
 // beneath it from an earlier layer, and it touches only the boxes whose tops are at that height.
 part cover, cover_proofs
 
-import ./stack { Carton, Layer, Length, Pallet, Position, Stack, max_boxes }
+import ./stack { Carton, Layer, Length, Pallet, Position, Stack, Weight, max_boxes }
 
 // In square millimetres.
 pub type Area = Int where 0 <= it <= 100_000_000
@@ -97,8 +97,21 @@ fn resting_height(placed: [Placed], box: Carton, layer: Int) -> Int {
   height
 }
 
-// Returns the area by which the box at `at` rests on each box before it.
-pub fn contact_areas(boxes: [Placed], at: Int) -> List<Area> {
+// A box's weight, and the area by which it rests on each box before it.
+pub data Resting { weight_g: Weight, contacts: List<Area> }
+
+pub fn rest(boxes: [Placed]) -> List<Resting> {
+  claim result.size == boxes.size
+  claim every at, it in result {
+    it.weight_g == boxes[at].box.weight_g and it.contacts == contacts(boxes, at)
+  }
+
+  List.filled_by(boxes.size, at => {
+    Resting { weight_g: boxes[at].box.weight_g, contacts: contact_areas(boxes, at) }
+  })
+}
+
+fn contact_areas(boxes: [Placed], at: Int) -> List<Area> {
   require 0 <= at < boxes.size
   claim result == contacts(boxes, at)
 
@@ -118,8 +131,15 @@ fn contact_area(upper: Placed, lower: Placed) -> Area {
 
 // Only the first layer stands on the deck. A later box with no box beneath it has no support, since
 // the plan then has it in mid-air. `has_overlap` says whether any two boxes of the stack collide.
-pub fn supported_area(boxes: [Placed], at: Int, pallet: Pallet, has_overlap: Bool) -> Int {
+pub fn supported_area(
+  boxes: [Placed],
+  at: Int,
+  areas: [Area],
+  pallet: Pallet,
+  has_overlap: Bool,
+) -> Int {
   require 0 <= at < boxes.size <= max_boxes
+  proved require areas == contacts(boxes, at)
   claim never panics
   claim 0 <= result <= 100_000_000 * boxes.size
   claim if has_overlap or have_separate_tops(boxes) {
@@ -135,7 +155,7 @@ pub fn supported_area(boxes: [Placed], at: Int, pallet: Pallet, has_overlap: Boo
 
   // No two contacts coincide, so they can just be added up, which is quicker.
   proof contacts_add_up(upper, boxes[..at])
-  contact_areas(boxes, at).sum(area => area)
+  areas.sum(area => area)
 }
 
 fn boxes_under(upper: Placed, earlier: [Placed]) -> List<Carton> {

@@ -3,7 +3,7 @@ import ./samples { box, plain_carton, stack_of }
 const pallet = Pallet { length_mm: 1200, width_mm: 800 }
 
 fn support(boxes: [Placed], at: Int) -> Int {
-  supported_area(boxes, at, pallet, has_overlap: each(false, true))
+  supported_area(boxes, at, contact_areas(boxes, at), pallet, has_overlap: each(false, true))
 }
 
 test "boxes that only meet at an edge or a corner share no area" {
@@ -53,5 +53,5 @@ test "only the part of a cover that's within the base counts, at the furthest po
 test "a box that's in an overlap, but too short to be touched, adds no support" {
   short = Carton { ..box("short", 50, 150), height_mm: 99 }
   boxes = place(stack_of([[box("a", 0, 100), box("b", 0, 100), short], [box("top", 0, 200)]]))
-  expect supported_area(boxes, 3, pallet, has_overlap: true) == 10_000
+  expect supported_area(boxes, 3, contact_areas(boxes, 3), pallet, has_overlap: true) == 10_000
 }

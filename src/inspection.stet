@@ -1,9 +1,9 @@
 // Measures each box of a stack, and says which are at fault.
 import json { Json }
 import ./crush
-import ./geometry { Placed }
+import ./geometry { Area, Placed, Resting }
 import ./limits { Limits }
-import ./stack { Label, Pallet, Stack, max_boxes }
+import ./stack { Carton, Label, Pallet, Stack, max_boxes }
 
 pub type Fault = overlap | support | overhang | crush
 
@@ -34,24 +34,37 @@ pub fn inspect(stack: Stack, limits: Limits) -> List<Finding> {
   }
 
   claim every at, finding in result {
-    crush.is_rounded_load(finding.load_g, geometry.place(stack), at)
+    crush.is_rounded_load(finding.load_g, geometry.rest(geometry.place(stack)), at)
   }
 
-  claim every at, finding in result { is_crush_right(finding, geometry.place(stack), at) }
+  claim every at, finding in result {
+    is_crush_right(finding, geometry.place(stack)[at].box, geometry.rest(geometry.place(stack)), at)
+  }
+
   claim every finding in result { explains_its_faults(finding, limits) }
 
   // No box is held up by more than its whole base.
   claim every finding in result { 0 <= finding.support_percent <= 100 }
 
   boxes = geometry.place(stack)
-  loads_g = crush.loads_g(boxes)
+  resting = geometry.rest(boxes)
+  loads_g = crush.loads_g(resting)
   overlaps = List.filled_by(boxes.size, at => first_collision(boxes, at))
   has_overlap = overlaps.any(other => other is not none)
 
   // Two boxes whose tops coincide are in one layer, or one would have come to rest on the other.
   prove has_overlap or geometry.have_separate_tops(boxes)
   List.filled_by(boxes.size, at => {
-    inspect_box(boxes, at, overlaps[at], has_overlap, loads_g[at], stack.pallet, limits)
+    inspect_box(
+      boxes,
+      at,
+      resting[at].contacts,
+      overlaps[at],
+      has_overlap,
+      loads_g[at],
+      stack.pallet,
+      limits,
+    )
   })
 }
 
@@ -127,6 +140,7 @@ pub proof fn no_contact_is_missed(stack: Stack, limits: Limits) {
 fn inspect_box(
   boxes: [Placed],
   at: Int,
+  contacts: [Area],
   overlaps: Label?,
   has_overlap: Bool,
   load_g: Int,
@@ -134,6 +148,7 @@ fn inspect_box(
   limits: Limits,
 ) -> Finding {
   require 0 <= at < boxes.size <= max_boxes
+  proved require contacts == geometry.contacts(boxes, at)
   claim never panics
   claim result.load_g == load_g
   claim explains_its_faults(result, limits)
@@ -145,7 +160,7 @@ fn inspect_box(
   }
 
   Placed { box, layer, bottom } = boxes[at]
-  supported = geometry.supported_area(boxes, at, pallet, has_overlap)
+  supported = geometry.supported_area(boxes, at, contacts, pallet, has_overlap)
   support_percent = 100 * supported / geometry.base_area(box)
   overhang_mm = geometry.overhang(box, pallet)
 
@@ -199,8 +214,7 @@ spec fn is_right(
 }
 
 // A box that can bear its true load isn't blamed, and one that's a milligram or more over is.
-spec fn is_crush_right(finding: Finding, boxes: [Placed], at: Int) -> Bool {
-  Placed { box, .. } = boxes.get(at) else return false
+spec fn is_crush_right(finding: Finding, box: Carton, boxes: [Resting], at: Int) -> Bool {
   per_gram = crush.true_load_parts(boxes, at)
   excess = crush.true_load(boxes, at) - box.max_load_g * per_gram
   if finding.faults.has(:crush) { excess > 0 } else { 1000 * excess < per_gram }
