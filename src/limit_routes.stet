@@ -1,9 +1,9 @@
-// The routes for the support and overhang limits.
+// The routes for the support, overhang and height limits.
 import json { Json }
 import server/http { Request, Response, SignedIn }
 import server/verbs { Verbs }
 import ./access { Supervisor }
-import ./limits { Limits }
+import ./limits { Limits, Overhang, Percent, Tolerance }
 import ./paging { Page, Wanted }
 import ./state { database, LimitChange }
 
@@ -11,14 +11,29 @@ pub fn add_routes(edit router: http.Router<Text>) {
   router.read("GET /limits", show)
   router.read("GET /limits/history", list_changes)
 
-  // allow(mass-assignment): a supervisor sets both limits.
+  // allow(mass-assignment): a supervisor sets every limit.
   router.write("PUT /limits", set)
 }
 
 fn show(_: SignedIn<Text>) -> Limits { database.state().limits }
 
-fn set(caller: Supervisor, request: Request, limits: Limits) -> Response {
+// The tolerance may be left out, which keeps the one in force, but it can't be null.
+data NewLimits {
+  min_support_percent: Percent,
+  max_overhang_mm: Overhang,
+  height_tolerance_mm: Tolerance?,
+}
+
+NewLimits is Json { null_is_none = false }
+
+fn set(caller: Supervisor, request: Request, new: NewLimits) -> Response {
   database.write(request, caller, (state, tx) => {
+    limits = Limits {
+      min_support_percent: new.min_support_percent,
+      max_overhang_mm: new.max_overhang_mm,
+      height_tolerance_mm: new.height_tolerance_mm else state.limits.height_tolerance_mm,
+    }
+
     state.limits = limits
     change = LimitChange { at: tx.now, by: tx.user_id, limits }
     state.limit_changes.insert(state.limit_changes.size(), change)

@@ -25,8 +25,12 @@ fn add_plan(stack: Stack) -> Text {
   "/plans/{person("lee").post("/plans", json.encode(stack)).text_at("id")}"
 }
 
-fn limits_json(percent: Int, overhang: Int) -> Text {
-  json.object().put("min_support_percent", percent).put("max_overhang_mm", overhang).finish()
+fn limits_json(percent: Int, overhang: Int, tolerance: Int = 0) -> Text {
+  json.object()
+    .put("min_support_percent", percent)
+    .put("max_overhang_mm", overhang)
+    .put("height_tolerance_mm", tolerance)
+    .finish()
 }
 
 test "loaders and supervisors can add a plan, and strangers can't" with scenarios {
@@ -114,6 +118,45 @@ test "the limits start strict, and only a supervisor can set them" with scenario
     changes = lee.get("/limits/history")
     expect changes.int_at("items.size") == 1 and changes.text_at("items.0.by") == "sue"
     expect changes.json_at("items.0.limits") == limits_json(70, 25)
+  })
+}
+
+const no_tolerance_given = `{"min_support_percent":80,"max_overhang_mm":0}`
+
+test "the tolerance starts at 0, and stays as it is unless a supervisor sends a good one"
+    with scenarios {
+  with_server(() => {
+    (lee, sue) = (person("lee"), person("sue"))
+    expect lee.get("/limits").int_at("height_tolerance_mm") == 0
+    expect sue.put("/limits", limits_json(70, 20, 3)).body == limits_json(70, 20, 3)
+    expect sue.put("/limits", no_tolerance_given).body == limits_json(80, 0, 3)
+
+    for bad in ["51", "-1", "1.5", "null", `"3"`] {
+      reply = sue.put("/limits", limits_json(70, 20, 3).replace(":3", ":{bad}"))
+      expect reply.status() == 400 and reply.text_at("field") == "height_tolerance_mm"
+    }
+
+    expect lee.put("/limits", limits_json(70, 20, 5)).status() == 403
+    expect lee.get("/limits").body == limits_json(80, 0, 3)
+
+    changes = lee.get("/limits/history")
+    expect changes.int_at("items.size") == 2
+    expect changes.json_at("items.0.limits") == limits_json(70, 20, 3)
+    expect changes.json_at("items.1.limits") == limits_json(80, 0, 3)
+
+    for tolerance in [50, 0] {
+      expect sue.put("/limits", limits_json(80, 0, tolerance)).body == limits_json(80, 0, tolerance)
+    }
+  })
+}
+
+test "a request that leaves the tolerance out never undoes one that's set at the same time"
+    with scenarios {
+  with_server(() => {
+    (sue, bodies) = (person("sue"), [no_tolerance_given, limits_json(70, 20, 3)])
+    statuses =
+      simulate(only: [], () => tasks.map_index(2, i => sue.put("/limits", bodies[i]).status()))
+    expect statuses == [200, 200] and sue.get("/limits").int_at("height_tolerance_mm") == 3
   })
 }
 
