@@ -4,6 +4,7 @@
 // beneath it from an earlier layer, and it touches only the boxes whose tops are at that height.
 part cover, cover_proofs
 
+import ./limits { Tolerance }
 import ./stack { Carton, Layer, Length, Pallet, Position, Stack, Weight, max_boxes }
 
 // In square millimetres.
@@ -164,13 +165,14 @@ fn boxes_under(upper: Placed, earlier: [Placed]) -> List<Carton> {
   earlier.filter(lower => contact_area(upper, lower) > 0).map(lower => lower.box)
 }
 
-// Boxes of one layer may stand at different heights, so one can reach out over another. Lying on it
-// counts as a collision, since weight is only passed to earlier layers.
-pub fn collide(a: Placed, b: Placed) -> Bool {
+// Boxes of one layer may stand at different heights, so one can reach out over another. Lying on
+// it, or within the tolerance of it, counts as a collision, since weight is only passed to earlier
+// layers.
+pub fn collide(a: Placed, b: Placed, tolerance: Tolerance) -> Bool {
   a.layer == b.layer
     and shared_area(a.box, b.box) > 0
-    and a.bottom <= b.top()
-    and b.bottom <= a.top()
+    and a.bottom <= b.top() + tolerance
+    and b.bottom <= a.top() + tolerance
 }
 
 // Counts the millimetres of one stretch that lie in another.

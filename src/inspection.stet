@@ -2,7 +2,7 @@
 import json { Json }
 import ./crush
 import ./geometry { Area, Placed, Resting }
-import ./limits { Limits }
+import ./limits { Limits, Tolerance }
 import ./stack { Carton, Label, Pallet, Stack, max_boxes }
 
 pub type Fault = overlap | support | overhang | crush
@@ -30,7 +30,7 @@ pub fn inspect(stack: Stack, limits: Limits) -> List<Finding> {
   }
 
   claim every at, finding in result {
-    has_true_figures(finding, geometry.place(stack), at, stack.pallet)
+    has_true_figures(finding, geometry.place(stack), at, stack.pallet, limits.height_tolerance_mm)
   }
 
   claim every at, finding in result {
@@ -46,10 +46,10 @@ pub fn inspect(stack: Stack, limits: Limits) -> List<Finding> {
   // No box is held up by more than its whole base.
   claim every finding in result { 0 <= finding.support_percent <= 100 }
 
-  boxes = geometry.place(stack)
+  (boxes, tolerance) = (geometry.place(stack), limits.height_tolerance_mm)
   resting = geometry.rest(boxes)
   loads_g = crush.loads_g(resting)
-  overlaps = List.filled_by(boxes.size, at => first_collision(boxes, at))
+  overlaps = List.filled_by(boxes.size, at => first_collision(boxes, at, tolerance))
   has_overlap = overlaps.any(other => other is not none)
 
   // Two boxes whose tops coincide are in one layer, or one would have come to rest on the other.
@@ -152,10 +152,10 @@ fn inspect_box(
   claim never panics
   claim result.load_g == load_g
   claim explains_its_faults(result, limits)
-  claim if names_first_overlap(overlaps, boxes, at)
+  claim if names_first_overlap(overlaps, boxes, at, limits.height_tolerance_mm)
       and (has_overlap or geometry.have_separate_tops(boxes)) {
     is_right(result, boxes, at, pallet, limits)
-      and has_true_figures(result, boxes, at, pallet)
+      and has_true_figures(result, boxes, at, pallet, limits.height_tolerance_mm)
       and 0 <= result.support_percent <= 100
   }
 
@@ -182,12 +182,12 @@ fn inspect_box(
   }
 }
 
-fn first_collision(boxes: [Placed], at: Int) -> Label? {
+fn first_collision(boxes: [Placed], at: Int, tolerance: Tolerance) -> Label? {
   require 0 <= at < boxes.size
-  claim names_first_overlap(result, boxes, at)
+  claim names_first_overlap(result, boxes, at, tolerance)
 
   for other_at, other in boxes {
-    if other_at != at and geometry.collide(boxes[at], other) { return other.box.id }
+    if other_at != at and geometry.collide(boxes[at], other, tolerance) { return other.box.id }
   }
 
   none
@@ -205,7 +205,7 @@ spec fn is_right(
   Placed { box, .. } = boxes.get(at) else return false
   least_support = limits.min_support_percent * box.length_mm * box.width_mm
   finding.id == box.id
-    and finding.faults.has(:overlap) == is_crowded(boxes, at)
+    and finding.faults.has(:overlap) == is_crowded(boxes, at, limits.height_tolerance_mm)
     and finding.faults.has(:support) == (100 * geometry.held_up(boxes, at, pallet) < least_support)
     and finding.faults.has(:overhang)
       == (not geometry.is_within(box, pallet, limits.max_overhang_mm))
@@ -222,7 +222,13 @@ spec fn is_crush_right(finding: Finding, box: Carton, boxes: [Resting], at: Int)
 
 // The figures that a loader mends a pallet by. Support is rounded down, and the overhang is the
 // least margin around the pallet that would hold the box.
-spec fn has_true_figures(finding: Finding, boxes: [Placed], at: Int, pallet: Pallet) -> Bool {
+spec fn has_true_figures(
+  finding: Finding,
+  boxes: [Placed],
+  at: Int,
+  pallet: Pallet,
+  tolerance: Int,
+) -> Bool {
   Placed { box, layer, bottom } = boxes.get(at) else return false
   (held, base) = (geometry.held_up(boxes, at, pallet), box.length_mm * box.width_mm)
   finding.layer == layer
@@ -231,7 +237,7 @@ spec fn has_true_figures(finding: Finding, boxes: [Placed], at: Int, pallet: Pal
     and finding.overhang_mm >= 0
     and geometry.is_within(box, pallet, finding.overhang_mm)
     and (finding.overhang_mm == 0 or not geometry.is_within(box, pallet, finding.overhang_mm - 1))
-    and names_first_overlap(finding.overlaps, boxes, at)
+    and names_first_overlap(finding.overlaps, boxes, at, tolerance)
 }
 
 // A loader is never shown a fault beside a figure that's within its limit, or the other way round.
@@ -242,29 +248,29 @@ spec fn explains_its_faults(finding: Finding, limits: Limits) -> Bool {
     and finding.faults.has(:crush) == (finding.load_g > finding.max_load_g)
 }
 
-spec fn names_first_overlap(named: Label?, boxes: [Placed], at: Int) -> Bool {
-  id = named else return not is_crowded(boxes, at)
+spec fn names_first_overlap(named: Label?, boxes: [Placed], at: Int, tolerance: Int) -> Bool {
+  id = named else return not is_crowded(boxes, at, tolerance)
   any other_at, other in boxes {
     other.box.id == id
-      and overlap(boxes, at, other_at)
-      and every earlier in 0..other_at { not overlap(boxes, at, earlier) }
+      and overlap(boxes, at, other_at, tolerance)
+      and every earlier in 0..other_at { not overlap(boxes, at, earlier, tolerance) }
   }
 }
 
-spec fn is_crowded(boxes: [Placed], at: Int) -> Bool {
-  any other_at in 0..boxes.size { overlap(boxes, at, other_at) }
+spec fn is_crowded(boxes: [Placed], at: Int, tolerance: Int) -> Bool {
+  any other_at in 0..boxes.size { overlap(boxes, at, other_at, tolerance) }
 }
 
 // Two different boxes of one layer take up some of the same space, or one lies on the other.
-spec fn overlap(boxes: [Placed], at: Int, other_at: Int) -> Bool {
+spec fn overlap(boxes: [Placed], at: Int, other_at: Int, tolerance: Int) -> Bool {
   placed = boxes.get(at) else return false
   other = boxes.get(other_at) else return false
-  other_at != at and other.layer == placed.layer and not are_apart(placed, other)
+  other_at != at and other.layer == placed.layer and not are_apart(placed, other, tolerance)
 }
 
-// They're side by side, or one is above the other with a gap between them.
-spec fn are_apart(a: Placed, b: Placed) -> Bool {
+// They're side by side, or one is above the other with a gap that's wider than the tolerance.
+spec fn are_apart(a: Placed, b: Placed, tolerance: Int) -> Bool {
   geometry.in_common(a.box, b.box) == 0
-    or a.bottom + a.box.height_mm < b.bottom
-    or b.bottom + b.box.height_mm < a.bottom
+    or b.bottom - (a.bottom + a.box.height_mm) > tolerance
+    or a.bottom - (b.bottom + b.box.height_mm) > tolerance
 }

@@ -4,8 +4,8 @@ import ./stack { Capacity, Carton, Length }
 const usual = Limits { min_support_percent: 70, max_overhang_mm: 20 }
 
 // Describes the faults in these layers, as in "a:support b:overhang".
-fn faults_in(layers: [List<Carton>]) -> Text {
-  at_fault(inspect(stack_of(layers), usual))
+fn faults_in(layers: [List<Carton>], tolerance: Tolerance = 0) -> Text {
+  at_fault(inspect(stack_of(layers), Limits { ..usual, height_tolerance_mm: tolerance }))
     .flat_map(finding => finding.faults.map(fault => "{finding.id}:{fault.name}"))
     .join(" ")
 }
@@ -97,4 +97,10 @@ test "a box may reach out over a lower one of its own layer" {
 
 test "but it can't lie on that box, which wouldn't get its weight, or sink into it" {
   expect faults_in(lid_over_low_box(each(400, 401))) == "lid:overlap low:overlap"
+}
+
+test "a box that's within the tolerance of one of its own layer lies on it" {
+  tolerance = each(1, 3, 50)
+  expect faults_in(lid_over_low_box(400 - tolerance), tolerance) == "lid:overlap low:overlap"
+  expect faults_in(lid_over_low_box(399 - tolerance), tolerance) == ""
 }
