@@ -109,49 +109,3 @@ proof fn strip_is_even(box: Carton, others: [Carton], in_order: [Carton], start:
     )
   }
 }
-
-// A box's contacts add up to at least what's held up, and to just that if they can't coincide.
-pub proof fn contacts_add_up(upper: Placed, earlier: [Placed]) {
-  decreases earlier.size
-
-  spec held = squares_covered(upper.box, touched(upper, earlier))
-  spec total = earlier.map(lower => touching(upper, lower)).sum()
-  claim held <= total
-  claim if have_separate_tops(earlier) { held == total }
-
-  if earlier.last() is some(last) {
-    rest = earlier[..earlier.size - 1]
-    contacts_add_up(upper, rest)
-    prove earlier == rest + [last]
-    if touching(upper, last) > 0 {
-      prove touched(upper, earlier) == touched(upper, rest) + [last.box]
-      prove if have_separate_tops(earlier) {
-        every other in touched(upper, rest) { in_common(last.box, other) == 0 }
-      }
-
-      base_gains(upper.box, touched(upper, rest), last.box, upper.box.x_mm + upper.box.length_mm)
-    } else {
-      prove touched(upper, earlier) == touched(upper, rest)
-    }
-  }
-}
-
-// Another box adds at most what it has in common with the base, and adds just that if it's clear
-// of the others.
-proof fn base_gains(box: Carton, others: [Carton], added: Carton, end: Int) {
-  decreases end - box.x_mm
-
-  spec gain = covered_before(box, others + [added], end) - covered_before(box, others, end)
-  spec common = mm_shared(box.x_mm, end - box.x_mm, added.x_mm, added.length_mm)
-    * mm_shared(box.y_mm, box.width_mm, added.y_mm, added.width_mm)
-  claim gain <= common
-  claim if every other in others { in_common(added, other) == 0 } { gain == common }
-
-  if end > box.x_mm {
-    base_gains(box, others, added, end - 1)
-    x = end - 1
-    far = if spans(added, x) { added.y_mm + added.width_mm } else { added.y_mm }
-
-    line_gains(box, others, others + [added], x, added.y_mm, far, box.y_mm + box.width_mm)
-  }
-}

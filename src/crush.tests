@@ -4,7 +4,7 @@ import ./stack { Carton }
 const kg: i128 = 1_000_000_000_000_000
 
 fn loads(layers: [List<Carton>]) -> List<i128> {
-  burdens(geometry.rest(geometry.place(stack_of(layers)))).map(burden => burden.load)
+  burdens(geometry.rest(geometry.place(stack_of(layers)), 0)).map(burden => burden.load)
 }
 
 test divide {

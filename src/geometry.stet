@@ -1,8 +1,9 @@
 // Where each box comes to rest, and what it touches.
 //
 // Boxes are rigid and may be of any height. Each one is lowered until it meets the highest box
-// beneath it from an earlier layer, and it touches only the boxes whose tops are at that height.
-part cover, cover_proofs
+// beneath it from an earlier layer. Each part of its base then touches the highest such box under
+// that part, if the gap between them is no more than the tolerance.
+part cover, cover_proofs, exposure
 
 import ./limits { Tolerance }
 import ./stack { Carton, Layer, Length, Pallet, Position, Stack, Weight, max_boxes }
@@ -101,33 +102,42 @@ fn resting_height(placed: [Placed], box: Carton, layer: Int) -> Int {
 // A box's weight, and the area by which it rests on each box before it.
 pub data Resting { weight_g: Weight, contacts: List<Area> }
 
-pub fn rest(boxes: [Placed]) -> List<Resting> {
+pub fn rest(boxes: [Placed], tolerance: Tolerance) -> List<Resting> {
+  require boxes.size <= max_boxes
   claim result.size == boxes.size
   claim every at, it in result {
-    it.weight_g == boxes[at].box.weight_g and it.contacts == contacts(boxes, at)
+    it.weight_g == boxes[at].box.weight_g and it.contacts == contacts(boxes, at, tolerance)
   }
 
   List.filled_by(boxes.size, at => {
-    Resting { weight_g: boxes[at].box.weight_g, contacts: contact_areas(boxes, at) }
+    Resting { weight_g: boxes[at].box.weight_g, contacts: contact_areas(boxes, at, tolerance) }
   })
 }
 
-fn contact_areas(boxes: [Placed], at: Int) -> List<Area> {
-  require 0 <= at < boxes.size
-  claim result == contacts(boxes, at)
+fn contact_areas(boxes: [Placed], at: Int, tolerance: Tolerance) -> List<Area> {
+  require 0 <= at < boxes.size <= max_boxes
+  claim result == contacts(boxes, at, tolerance)
 
-  upper = boxes[at]
-  boxes[..at].map(lower => contact_area(upper, lower))
+  (upper, earlier) = (boxes[at], boxes[..at])
+  if earlier.any(lower => lower.top() != upper.bottom and is_in_reach(upper, lower, tolerance)) {
+    return exposed_areas(upper, earlier, tolerance)
+  }
+
+  // The boxes in reach are level, so none of them hides another.
+  earlier.map(lower => {
+    if is_in_reach(upper, lower, tolerance) { shared_area(upper.box, lower.box) } else { 0 }
+  })
 }
 
-fn contact_area(upper: Placed, lower: Placed) -> Area {
-  claim result == touching(upper, lower)
+// The upper box touches the lower one, unless higher ones hide all of it.
+fn is_in_reach(upper: Placed, lower: Placed, tolerance: Tolerance) -> Bool {
+  lower.layer < upper.layer
+    and upper.bottom - lower.top() <= tolerance
+    and shared_area(upper.box, lower.box) > 0
+}
 
-  if lower.layer < upper.layer and lower.top() == upper.bottom {
-    shared_area(upper.box, lower.box)
-  } else {
-    0
-  }
+fn boxes_in_reach(upper: Placed, earlier: [Placed], tolerance: Tolerance) -> List<Carton> {
+  earlier.filter(lower => is_in_reach(upper, lower, tolerance)).map(lower => lower.box)
 }
 
 // Only the first layer stands on the deck. A later box with no box beneath it has no support, since
@@ -137,32 +147,26 @@ pub fn supported_area(
   at: Int,
   areas: [Area],
   pallet: Pallet,
+  tolerance: Tolerance,
   has_overlap: Bool,
 ) -> Int {
   require 0 <= at < boxes.size <= max_boxes
-  proved require areas == contacts(boxes, at)
+  proved require areas == contacts(boxes, at, tolerance)
   claim never panics
   claim 0 <= result <= 100_000_000 * boxes.size
   claim if has_overlap or have_separate_tops(boxes) {
-    result == held_up(boxes, at, pallet)
+    result == held_up(boxes, at, pallet, tolerance)
       and result <= boxes[at].box.length_mm * boxes[at].box.width_mm
   }
 
   upper = boxes[at]
   if upper.layer == 1 { return area_over_deck(upper.box, pallet) }
   if has_overlap {
-    return covered_area(upper.box, boxes_under(upper, boxes[..at]))
+    return covered_area(upper.box, boxes_in_reach(upper, boxes[..at], tolerance))
   }
 
   // No two contacts coincide, so they can just be added up, which is quicker.
-  proof contacts_add_up(upper, boxes[..at])
   areas.sum(area => area)
-}
-
-fn boxes_under(upper: Placed, earlier: [Placed]) -> List<Carton> {
-  claim result == touched(upper, earlier)
-
-  earlier.filter(lower => contact_area(upper, lower) > 0).map(lower => lower.box)
 }
 
 // Boxes of one layer may stand at different heights, so one can reach out over another. Lying on
@@ -190,26 +194,62 @@ pub spec fn in_common(a: Carton, b: Carton) -> Int {
     * mm_shared(a.y_mm, a.width_mm, b.y_mm, b.width_mm)
 }
 
-spec fn touching(upper: Placed, lower: Placed) -> Int {
-  is_level = lower.bottom + lower.box.height_mm == upper.bottom
-  if lower.layer < upper.layer and is_level { in_common(upper.box, lower.box) } else { 0 }
+// Whether the upper box touches the lower one at the square millimetre (x, y). `earlier` is the
+// boxes that are listed before the upper one.
+pub spec fn touches(
+  upper: Placed,
+  lower: Placed,
+  earlier: [Placed],
+  tolerance: Int,
+  x: Int,
+  y: Int,
+) -> Bool {
+  is_under(lower, upper, x, y)
+    and upper.bottom - top_of(lower) <= tolerance
+    and every other in earlier {
+      not is_under(other, upper, x, y) or top_of(other) <= top_of(lower)
+    }
 }
 
-pub spec fn contacts(boxes: [Placed], at: Int) -> [Int] {
+spec fn is_under(lower: Placed, upper: Placed, x: Int, y: Int) -> Bool {
+  lower.layer < upper.layer and has_square(lower.box, x, y) and has_square(upper.box, x, y)
+}
+
+pub spec fn has_square(box: Carton, x: Int, y: Int) -> Bool {
+  box.x_mm <= x < box.x_mm + box.length_mm and box.y_mm <= y < box.y_mm + box.width_mm
+}
+
+pub spec fn top_of(placed: Placed) -> Int { placed.bottom + placed.box.height_mm }
+
+// Goes through the square millimetres of a box's base, and counts those that pass the test.
+spec fn squares(box: Carton, passes: fn(Int, Int) -> Bool) -> Int {
+  range_list(box.x_mm, box.x_mm + box.length_mm).sum(x => {
+    range_list(box.y_mm, box.y_mm + box.width_mm).count(y => passes(x, y))
+  })
+}
+
+spec fn touching(upper: Placed, lower: Placed, earlier: [Placed], tolerance: Int) -> Int {
+  squares(upper.box, (x, y) => touches(upper, lower, earlier, tolerance, x, y))
+}
+
+pub spec fn contacts(boxes: [Placed], at: Int, tolerance: Int) -> [Int] {
   upper = boxes.get(at) else return []
-  boxes[..at].map(lower => touching(upper, lower))
+  boxes[..at].map(lower => touching(upper, lower, boxes[..at], tolerance))
 }
 
 // Counts the square millimetres of a box's base that rest on something.
-pub spec fn held_up(boxes: [Placed], at: Int, pallet: Pallet) -> Int {
+pub spec fn held_up(boxes: [Placed], at: Int, pallet: Pallet, tolerance: Int) -> Int {
   Placed { box, layer, .. } = boxes.get(at) else return 0
-  if layer != 1 { return squares_covered(box, touched(boxes[at], boxes[..at])) }
+  if layer != 1 {
+    return squares(box, (x, y) => is_held(boxes[at], boxes[..at], tolerance, x, y))
+  }
+
   mm_shared(box.x_mm, box.length_mm, 0, pallet.length_mm)
     * mm_shared(box.y_mm, box.width_mm, 0, pallet.width_mm)
 }
 
-spec fn touched(upper: Placed, earlier: [Placed]) -> [Carton] {
-  earlier.filter(lower => touching(upper, lower) > 0).map(lower => lower.box)
+spec fn is_held(upper: Placed, earlier: [Placed], tolerance: Int, x: Int, y: Int) -> Bool {
+  any lower in earlier { touches(upper, lower, earlier, tolerance, x, y) }
 }
 
 // Goes through the square millimetres of a box's base, and counts those that at least one of the

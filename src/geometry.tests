@@ -3,7 +3,7 @@ import ./samples { box, plain_carton, stack_of }
 const pallet = Pallet { length_mm: 1200, width_mm: 800 }
 
 fn support(boxes: [Placed], at: Int) -> Int {
-  supported_area(boxes, at, contact_areas(boxes, at), pallet, has_overlap: each(false, true))
+  supported_area(boxes, at, contact_areas(boxes, at, 0), pallet, 0, has_overlap: each(false, true))
 }
 
 test "boxes that only meet at an edge or a corner share no area" {
@@ -23,7 +23,7 @@ test "overhang is measured on all four sides" {
 test "a box across a tall box and a short one rests only on the tall one" {
   short = Carton { ..box("short", 100, 100), height_mm: 99 }
   boxes = place(stack_of([[box("tall", 0, 100), short], [box("top", 0, 200)]]))
-  expect boxes[2].bottom == 100 and contact_areas(boxes, 2) == [10_000, 0]
+  expect boxes[2].bottom == 100 and contact_areas(boxes, 2, 0) == [10_000, 0]
 }
 
 test "a box can bridge two columns of the same height with different numbers of boxes" {
@@ -31,7 +31,7 @@ test "a box can bridge two columns of the same height with different numbers of 
   boxes =
     place(stack_of([[tall, box("low", 100, 100)], [box("mid", 100, 100)], [box("top", 0, 200)]]))
   expect boxes.map(placed => placed.bottom) == [0, 0, 100, 200]
-  expect contact_areas(boxes, 3) == [10_000, 0, 10_000] and support(boxes, 3) == 20_000
+  expect contact_areas(boxes, 3, 0) == [10_000, 0, 10_000] and support(boxes, 3) == 20_000
 }
 
 test "the deck supports only the first layer, and only the part that's over it" {
@@ -53,5 +53,6 @@ test "only the part of a cover that's within the base counts, at the furthest po
 test "a box that's in an overlap, but too short to be touched, adds no support" {
   short = Carton { ..box("short", 50, 150), height_mm: 99 }
   boxes = place(stack_of([[box("a", 0, 100), box("b", 0, 100), short], [box("top", 0, 200)]]))
-  expect supported_area(boxes, 3, contact_areas(boxes, 3), pallet, has_overlap: true) == 10_000
+  expect supported_area(boxes, 3, contact_areas(boxes, 3, 0), pallet, 0, has_overlap: true)
+    == 10_000
 }

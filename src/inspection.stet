@@ -34,11 +34,11 @@ pub fn inspect(stack: Stack, limits: Limits) -> List<Finding> {
   }
 
   claim every at, finding in result {
-    crush.is_rounded_load(finding.load_g, geometry.rest(geometry.place(stack)), at)
+    crush.is_rounded_load(finding.load_g, resting_boxes(stack, limits), at)
   }
 
   claim every at, finding in result {
-    is_crush_right(finding, geometry.place(stack)[at].box, geometry.rest(geometry.place(stack)), at)
+    is_crush_right(finding, geometry.place(stack)[at].box, resting_boxes(stack, limits), at)
   }
 
   claim every finding in result { explains_its_faults(finding, limits) }
@@ -47,7 +47,7 @@ pub fn inspect(stack: Stack, limits: Limits) -> List<Finding> {
   claim every finding in result { 0 <= finding.support_percent <= 100 }
 
   (boxes, tolerance) = (geometry.place(stack), limits.height_tolerance_mm)
-  resting = geometry.rest(boxes)
+  resting = geometry.rest(boxes, tolerance)
   loads_g = crush.loads_g(resting)
   overlaps = List.filled_by(boxes.size, at => first_collision(boxes, at, tolerance))
   has_overlap = overlaps.any(other => other is not none)
@@ -90,20 +90,13 @@ pub proof fn nothing_floats(stack: Stack, limits: Limits) {
   claim if passes(inspect(stack, limits)) {
     every at, placed in geometry.place(stack) {
       if placed.layer == 1 {
-        placed.bottom == 0 and geometry.held_up(geometry.place(stack), at, stack.pallet) > 0
+        placed.bottom == 0
+          and geometry.held_up(geometry.place(stack), at, stack.pallet, limits.height_tolerance_mm)
+            > 0
       } else {
-        geometry.contacts(geometry.place(stack), at).sum() > 0
+        geometry.contacts(geometry.place(stack), at, limits.height_tolerance_mm).sum() > 0
       }
     }
-  }
-
-  boxes = geometry.place(stack)
-  prove every at, placed in boxes {
-    if placed.layer != 1 {
-      geometry.held_up(boxes, at, stack.pallet) <= geometry.contacts(boxes, at).sum()
-    }
-  } by {
-    geometry.contacts_add_up(placed, boxes[..at])
   }
 }
 
@@ -130,7 +123,7 @@ pub proof fn no_contact_is_missed(stack: Stack, limits: Limits) {
       every lower_at, lower in boxes {
         area = geometry.in_common(upper.box, lower.box)
         if area > 0 and lower.bottom + lower.box.height_mm == upper.bottom {
-          geometry.contacts(boxes, at).get(lower_at) == some(area)
+          geometry.contacts(boxes, at, limits.height_tolerance_mm).get(lower_at) == some(area)
         }
       }
     }
@@ -148,7 +141,7 @@ fn inspect_box(
   limits: Limits,
 ) -> Finding {
   require 0 <= at < boxes.size <= max_boxes
-  proved require contacts == geometry.contacts(boxes, at)
+  proved require contacts == geometry.contacts(boxes, at, limits.height_tolerance_mm)
   claim never panics
   claim result.load_g == load_g
   claim explains_its_faults(result, limits)
@@ -160,7 +153,8 @@ fn inspect_box(
   }
 
   Placed { box, layer, bottom } = boxes[at]
-  supported = geometry.supported_area(boxes, at, contacts, pallet, has_overlap)
+  supported =
+    geometry.supported_area(boxes, at, contacts, pallet, limits.height_tolerance_mm, has_overlap)
   support_percent = 100 * supported / geometry.base_area(box)
   overhang_mm = geometry.overhang(box, pallet)
 
@@ -203,14 +197,20 @@ spec fn is_right(
   limits: Limits,
 ) -> Bool {
   Placed { box, .. } = boxes.get(at) else return false
+  held = geometry.held_up(boxes, at, pallet, limits.height_tolerance_mm)
   least_support = limits.min_support_percent * box.length_mm * box.width_mm
   finding.id == box.id
     and finding.faults.has(:overlap) == is_crowded(boxes, at, limits.height_tolerance_mm)
-    and finding.faults.has(:support) == (100 * geometry.held_up(boxes, at, pallet) < least_support)
+    and finding.faults.has(:support) == (100 * held < least_support)
     and finding.faults.has(:overhang)
       == (not geometry.is_within(box, pallet, limits.max_overhang_mm))
     and finding.faults.has(:crush) == (finding.load_g > box.max_load_g)
     and finding.max_load_g == box.max_load_g
+}
+
+// What the true loads are worked out from. `geometry.rest` claims that these are the true contacts.
+fn resting_boxes(stack: Stack, limits: Limits) -> List<Resting> {
+  geometry.rest(geometry.place(stack), limits.height_tolerance_mm)
 }
 
 // A box that can bear its true load isn't blamed, and one that's a milligram or more over is.
@@ -230,7 +230,7 @@ spec fn has_true_figures(
   tolerance: Int,
 ) -> Bool {
   Placed { box, layer, bottom } = boxes.get(at) else return false
-  (held, base) = (geometry.held_up(boxes, at, pallet), box.length_mm * box.width_mm)
+  (held, base) = (geometry.held_up(boxes, at, pallet, tolerance), box.length_mm * box.width_mm)
   finding.layer == layer
     and finding.bottom_mm == bottom
     and finding.support_percent * base <= 100 * held < (finding.support_percent + 1) * base

@@ -5,7 +5,9 @@ import time
 import server/access_test { Customer }
 import server/request_search
 import server/scenarios { Reply, TestClient, anonymous, as_user, power_loss, start, wait }
-import ./samples { box, interlocked_stack, plain_carton, sound_stack, stack_of, staggered_stack }
+import ./samples {
+  box, interlocked_stack, plain_carton, sound_stack, stack_of, staggered_stack, uneven_stack,
+}
 import ./stack { Carton, Stack }
 
 const tokens: List<Text> = [
@@ -301,6 +303,40 @@ test "stricter limits leave a seal as it was" with scenarios {
     _ = sue.put("/limits", limits_json(76, 0))
     expect sue.get(plan).json_at("seal.limits") == limits_json(75, 0)
     expect sue.get("{plan}/check").json_at("passes") == "false"
+  })
+}
+
+test "a short, weak box is crushed once the tolerance puts weight on it" with scenarios {
+  with_server(() => {
+    (sue, plan) = (person("sue"), add_plan(uneven_stack(b_max_load_g: 3_999)))
+    _ = sue.put("/limits", limits_json(60, 0, 2))
+    expect sue.get("{plan}/check").json_at("passes") == "true"
+    _ = sue.put("/limits", limits_json(60, 0, 3))
+    refusal = sue.post("{plan}/seal", "")
+    expect named_in(refusal) == `b["crush"]` and refusal.int_at("at_fault.0.load_g") == 4_000
+  })
+}
+
+test "a seal and a refusal each keep the tolerance of their day" with scenarios {
+  with_server(() => {
+    (sue, plan) = (person("sue"), add_plan(uneven_stack()))
+    (lax, strict) = (limits_json(100, 0, 3), limits_json(100, 0, 0))
+    _ = sue.put("/limits", lax)
+    expect sue.post("{plan}/seal", "").status() == 200
+    _ = sue.put("/limits", strict)
+    expect sue.get(plan).text_at("status") == "sealed"
+      and sue.get(plan).json_at("seal.limits") == lax
+    expect sue.get("{plan}/check").json_at("passes") == "false"
+
+    _ = sue.post("{plan}/reopen", torn)
+    refusal = sue.post("{plan}/seal", "")
+    expect named_in(refusal) == `top["support"]` and refusal.json_at("limits") == strict
+
+    power_loss()
+    start([])
+    expect history_of(plan) == "lee created 1, sue sealed 1, sue reopened 1, sue refused 1"
+    events = sue.get("{plan}/history")
+    expect events.json_at("items.1.limits") == lax and events.json_at("items.3.limits") == strict
   })
 }
 

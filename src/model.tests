@@ -60,11 +60,13 @@ fn covers(box: Carton, square: (Int, Int)) -> Bool {
 
 fn clash(a: Carton, b: Carton) -> Bool { a.id != b.id and squares(a).any(it => covers(b, it)) }
 
-// The heights that a box reaches, from its bottom face to its top one.
-fn levels(it: ModelBox) -> List<Int> { List.filled_by(it.box.height_mm + 1, down => it.top - down) }
+// The heights that a box reaches, from its top face to its bottom one, and then the tolerance more.
+fn levels(it: ModelBox, tolerance: Int) -> List<Int> {
+  List.filled_by(it.box.height_mm + 1 + tolerance, down => it.top - down)
+}
 
-fn meet(a: ModelBox, b: ModelBox) -> Bool {
-  clash(a.box, b.box) and levels(a).any(level => levels(b).has(level))
+fn meet(a: ModelBox, b: ModelBox, tolerance: Int) -> Bool {
+  clash(a.box, b.box) and levels(a, tolerance).any(level => levels(b, tolerance).has(level))
 }
 
 fn is_near_deck(square: (Int, Int), margin: Int) -> Bool {
@@ -72,28 +74,40 @@ fn is_near_deck(square: (Int, Int), margin: Int) -> Bool {
   -margin <= x < pallet.length_mm + margin and -margin <= y < pallet.width_mm + margin
 }
 
-// Lowers the box a millimetre at a time, until it touches something.
-fn lower(box: Carton, layer: Int, below: [ModelBox]) -> ModelBox {
-  var height = 20, rests_on = List<Int>()
-  while height > 0 {
-    for at, other in below {
-      if other.layer == layer or other.top != height { continue }
-      for square in squares(box) {
-        if covers(other.box, square) { rests_on.push(at) }
-      }
-    }
+// Returns the positions of the boxes of earlier layers whose tops have this square, at this height.
+fn tops_at(square: (Int, Int), height: Int, layer: Int, below: [ModelBox]) -> List<Int> {
+  var found = List<Int>()
+  for at, other in below {
+    if other.layer != layer and other.top == height and covers(other.box, square) { found.push(at) }
+  }
 
-    if not rests_on.is_empty() { break }
+  found
+}
+
+// Lowers the box a millimetre at a time, until it meets something. Then each square feels its way
+// down in the same way, as far as the tolerance, and stops at the first boxes that it finds.
+fn lower(box: Carton, layer: Int, below: [ModelBox], tolerance: Int) -> ModelBox {
+  var height = 20, rests_on = List<Int>()
+  base = squares(box)
+  while height > 0 and base.all(square => tops_at(square, height, layer, below).is_empty()) {
     height -= 1
+  }
+
+  for square in base {
+    for gap in 0..=tolerance {
+      found = tops_at(square, height - gap, layer, below)
+      rests_on.extend(found)
+      if not found.is_empty() { break }
+    }
   }
 
   ModelBox { box, layer, top: height + box.height_mm, rests_on }
 }
 
-fn model_of(stack: Stack) -> List<ModelBox> {
+fn model_of(stack: Stack, tolerance: Int) -> List<ModelBox> {
   var model = List<ModelBox>()
   for index, layer in stack.layers {
-    for box in layer.boxes { model.push(lower(box, index + 1, model)) }
+    for box in layer.boxes { model.push(lower(box, index + 1, model, tolerance)) }
   }
 
   for at in reverse 0..model.size {
@@ -109,7 +123,7 @@ fn model_of(stack: Stack) -> List<ModelBox> {
 
 // A layer leaves out a box that would clash with another, except that one layer in `clash_odds`
 // keeps it.
-fn random_stack(edit rng: random.Rng, clash_odds: Int) -> Stack {
+fn random_stack(edit rng: random.Rng, clash_odds: Int, max_height: Int = 2) -> Stack {
   var layers = List<Layer>()
   for layer in 0..=rng.below(5) {
     var boxes = List<Carton>()
@@ -121,7 +135,7 @@ fn random_stack(edit rng: random.Rng, clash_odds: Int) -> Stack {
         y_mm: rng.below(5) - 1,
         length_mm: 1 + rng.below(4),
         width_mm: 1 + rng.below(4),
-        height_mm: 1 + rng.below(2),
+        height_mm: 1 + rng.below(max_height),
         weight_g: 1 + rng.below(20),
         max_load_g: rng.below(40),
       }
@@ -136,13 +150,15 @@ fn random_stack(edit rng: random.Rng, clash_odds: Int) -> Stack {
 }
 
 fn compare(stack: Stack, limits: Limits) {
-  (findings, model) = (inspection.inspect(stack, limits), model_of(stack))
+  tolerance = limits.height_tolerance_mm
+  (findings, model) = (inspection.inspect(stack, limits), model_of(stack, tolerance))
   expect findings.size == model.size
   for at, ModelBox { box, layer, top, rests_on, load } in model {
     (found, base) = (findings[at], squares(box))
     expect found.id == box.id and found.layer == layer and found.bottom_mm == top - box.height_mm
 
-    clashing = model.first_where(other => other.layer == layer and meet(model[at], other))
+    clashing =
+      model.first_where(other => other.layer == layer and meet(model[at], other, tolerance))
     expect found.faults.has(Fault.overlap) == (clashing is not none)
     expect found.overlaps == clashing?.box.id
 
@@ -184,12 +200,25 @@ test "the inspection agrees with the model when boxes overlap in any layer" (see
   }
 }
 
+test "the inspection agrees with the model at any tolerance" (seed: u64) {
+  var rng = random.new(seed)
+  for clash_odds in [1, 1, 3, 10, 10] {
+    limits = Limits {
+      min_support_percent: 1 + rng.below(100),
+      max_overhang_mm: rng.below(3),
+      height_tolerance_mm: if rng.below(5) == 0 { 50 } else { 1 + rng.below(4) },
+    }
+
+    compare(random_stack(edit rng, clash_odds, max_height: 4), limits)
+  }
+}
+
 // Three columns of any heights, with two boxes on them that cross when they're seen from above.
 test "the inspection agrees with the model however two boxes of a layer are staggered" {
   columns = List.filled_by(3, x => small_box("column {x}", x, 1, each(1..=4)))
   (left, right) = (small_box("left", 0, 2, each(1..=3)), small_box("right", 1, 2, each(1..=3)))
   layers: List<Layer> = [Layer { boxes: columns }, Layer { boxes: [left, right] }]
-  limits = Limits { min_support_percent: 50, max_overhang_mm: 0 }
+  limits = Limits { min_support_percent: 50, max_overhang_mm: 0, height_tolerance_mm: each(0, 1) }
   compare(Stack { reference: "staggered", pallet, layers }, limits)
 }
 

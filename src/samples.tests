@@ -31,6 +31,11 @@ pub fn plain_carton(id: Label, base: (Int, Int, Int, Int)) -> Carton {
   carton(id, base, 10_000, 1_000_000)
 }
 
+// The same, at another height.
+pub fn low_carton(id: Label, base: (Int, Int, Int, Int), height_mm: Length) -> Carton {
+  Carton { ..plain_carton(id, base), height_mm }
+}
+
 pub fn stack_on(length_mm: Length, width_mm: Length, layers: [List<Carton>]) -> Stack {
   Stack {
     reference: "order 17",
@@ -46,6 +51,12 @@ pub fn sound_stack() -> Stack { stack_of([[box("a", 0, 400)], [box("b", 0, 400)]
 
 // Box b has 75% of its base on box a.
 pub fn staggered_stack() -> Stack { stack_of([[box("a", 0, 400)], [box("b", 100, 400)]]) }
+
+// The top box has 60% of its base on a, and the rest 3 mm above b.
+pub fn uneven_stack(b_max_load_g: Capacity = 1_000_000) -> Stack {
+  b = Carton { ..low_carton("b", (400, 0, 400, 400), 197), max_load_g: b_max_load_g }
+  stack_of([[plain_carton("a", (0, 0, 400, 400)), b], [plain_carton("top", (100, 0, 500, 400))]])
+}
 
 // Layers of five like cartons, "1a" to "1e" and so on, each turned about from the layer below.
 pub fn interlocked_stack(height: Int, weight_g: Weight, max_load_g: Capacity) -> Stack {
