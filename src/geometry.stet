@@ -169,6 +169,21 @@ pub fn supported_area(
   areas.sum(area => area)
 }
 
+// Returns the widest gap between the box at `at` and one that it touches, or 0 if there's none.
+pub fn widest_gap(boxes: [Placed], at: Int, areas: [Area]) -> Int {
+  require 0 <= at < boxes.size, areas.size == at
+  claim is_widest_gap(result, boxes, at, areas)
+
+  var widest = 0
+  for lower_at, area in areas {
+    if area > 0 {
+      widest = max(widest, boxes[at].bottom - boxes[lower_at].top())
+    }
+  }
+
+  widest
+}
+
 // Boxes of one layer may stand at different heights, so one can reach out over another. Lying on
 // it, or within the tolerance of it, counts as a collision, since weight is only passed to earlier
 // layers.
@@ -250,6 +265,15 @@ pub spec fn held_up(boxes: [Placed], at: Int, pallet: Pallet, tolerance: Int) ->
 
 spec fn is_held(upper: Placed, earlier: [Placed], tolerance: Int, x: Int, y: Int) -> Bool {
   any lower in earlier { touches(upper, lower, earlier, tolerance, x, y) }
+}
+
+// No box that has one of these contacts is further below, and one is just that far, unless it's 0.
+pub spec fn is_widest_gap(gap: Int, boxes: [Placed], at: Int, areas: [Int]) -> Bool {
+  if not (areas.size == at < boxes.size) { return false }
+  gap >= 0
+    and (every i, area in areas { area <= 0 or boxes[at].bottom - top_of(boxes[i]) <= gap })
+    and (gap == 0
+      or any i, area in areas { area > 0 and boxes[at].bottom - top_of(boxes[i]) == gap })
 }
 
 // Goes through the square millimetres of a box's base, and counts those that at least one of the

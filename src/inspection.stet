@@ -14,6 +14,8 @@ pub data Finding is Json {
   overlaps: Label?,  // The first box of its layer that it sinks into, or lies on or under.
   bottom_mm: Int,
   support_percent: Int,  // Rounded down, so that it's under the limit just when there's a fault.
+  // The widest that it rests across. Refusals saved without one are read with this.
+  gap_mm: Int = 0,
   overhang_mm: Int,
   load_g: Int,  // Rounded up, for the same reason.
   max_load_g: Int,
@@ -170,6 +172,7 @@ fn inspect_box(
     overlaps,
     bottom_mm: bottom,
     support_percent,
+    gap_mm: geometry.widest_gap(boxes, at, contacts),
     overhang_mm,
     load_g,
     max_load_g: box.max_load_g,
@@ -234,6 +237,7 @@ spec fn has_true_figures(
   finding.layer == layer
     and finding.bottom_mm == bottom
     and finding.support_percent * base <= 100 * held < (finding.support_percent + 1) * base
+    and geometry.is_widest_gap(finding.gap_mm, boxes, at, geometry.contacts(boxes, at, tolerance))
     and finding.overhang_mm >= 0
     and geometry.is_within(box, pallet, finding.overhang_mm)
     and (finding.overhang_mm == 0 or not geometry.is_within(box, pallet, finding.overhang_mm - 1))

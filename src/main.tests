@@ -209,13 +209,13 @@ test "a refusal, its event and a check all show each box at fault with its figur
     _ = person("sue").put("/limits", limits_json(70, 25))
     at_fault = [
       `{"id":"weak","layer":1,"faults":["crush"],"bottom_mm":0,`
-        + `"support_percent":100,"overhang_mm":0,"load_g":10000,"max_load_g":9999}`,
+        + `"support_percent":100,"gap_mm":0,"overhang_mm":0,"load_g":10000,"max_load_g":9999}`,
       `{"id":"left","layer":1,"faults":["overlap"],"overlaps":"right","bottom_mm":0,`
-        + `"support_percent":100,"overhang_mm":0,"load_g":0,"max_load_g":1000000}`,
+        + `"support_percent":100,"gap_mm":0,"overhang_mm":0,"load_g":0,"max_load_g":1000000}`,
       `{"id":"right","layer":1,"faults":["overlap"],"overlaps":"left","bottom_mm":0,`
-        + `"support_percent":100,"overhang_mm":0,"load_g":0,"max_load_g":1000000}`,
+        + `"support_percent":100,"gap_mm":0,"overhang_mm":0,"load_g":0,"max_load_g":1000000}`,
       `{"id":"out","layer":2,"faults":["support","overhang"],"bottom_mm":100,`
-        + `"support_percent":62,"overhang_mm":150,"load_g":0,"max_load_g":1000000}`,
+        + `"support_percent":62,"gap_mm":0,"overhang_mm":150,"load_g":0,"max_load_g":1000000}`,
     ]
 
     lee = person("lee")
@@ -317,11 +317,25 @@ test "a short, weak box is crushed once the tolerance puts weight on it" with sc
   })
 }
 
+test "a refusal and its event show where a box relied on the tolerance" with scenarios {
+  with_server(() => {
+    base = uneven_stack().layers[0].boxes
+    (sue, plan) =
+      (person("sue"), add_plan(stack_of([base, [plain_carton("top", (0, 0, 1200, 400))]])))
+    _ = sue.put("/limits", limits_json(100, 0, 5))
+    expect sue.post("{plan}/seal", "").int_at("at_fault.0.gap_mm") == 3
+    power_loss()
+    start([])
+    expect sue.get("{plan}/history").int_at("items.1.at_fault.0.gap_mm") == 3
+  })
+}
+
 test "a seal and a refusal each keep the tolerance of their day" with scenarios {
   with_server(() => {
     (sue, plan) = (person("sue"), add_plan(uneven_stack()))
     (lax, strict) = (limits_json(100, 0, 3), limits_json(100, 0, 0))
     _ = sue.put("/limits", lax)
+    expect sue.get("{plan}/check").int_at("boxes.2.gap_mm") == 3
     expect sue.post("{plan}/seal", "").status() == 200
     _ = sue.put("/limits", strict)
     expect sue.get(plan).text_at("status") == "sealed"

@@ -170,6 +170,8 @@ fn compare(stack: Stack, limits: Limits) {
     expect found.support_percent == held * 100 / base.size
     expect found.faults.has(Fault.support) == (held * 100 < limits.min_support_percent * base.size)
 
+    expect found.gap_mm == (rests_on.map(under => found.bottom_mm - model[under].top).max() else 0)
+
     sticks_out = base.any(square => not is_near_deck(square, limits.max_overhang_mm))
     expect found.faults.has(Fault.overhang) == sticks_out
     expect base.all(square => is_near_deck(square, found.overhang_mm))

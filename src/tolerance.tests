@@ -23,11 +23,12 @@ fn loads(findings: [Finding]) -> List<Int> { findings.map(it => it.load_g) }
 test "a gap of exactly the tolerance counts, and a millimetre more doesn't" {
   strict = checked(uneven_stack(), 2)
   expect faults(strict) == "top:support" and loads(strict) == [10_000, 0, 0]
-  expect strict[2].support_percent == 60
+  expect strict[2].support_percent == 60 and strict[2].gap_mm == 0
 
   lax = checked(uneven_stack(), each(3, 50))
   expect passes(lax) and loads(lax) == [6_000, 4_000, 0]
   expect lax[2].bottom_mm == 200 and lax[2].support_percent == 100
+  expect lax.map(it => it.gap_mm) == [0, 0, 3]
 }
 
 test "each gap is measured from the base, and its size doesn't affect a share" {
@@ -42,10 +43,10 @@ test "each gap is measured from the base, and its size doesn't affect a share" {
 
   strict = checked(stack, 3)
   expect faults(strict) == "top:support" and loads(strict) == [6_000, 6_000, 0, 0]
-  expect strict[3].support_percent == 66
+  expect strict[3].support_percent == 66 and strict[3].gap_mm == 3
 
   lax = checked(stack, 6)
-  expect passes(lax) and loads(lax) == [4_000, 4_000, 4_000, 0]
+  expect passes(lax) and loads(lax) == [4_000, 4_000, 4_000, 0] and lax[3].gap_mm == 6
 }
 
 fn padded(pad_length: Int) -> Stack {
@@ -58,18 +59,18 @@ fn padded(pad_length: Int) -> Stack {
 
 test "a pad hides what's under it, and passes its share on down" {
   part = checked(padded(200), 3)
-  expect part[2].bottom_mm == 202 and part[2].support_percent == 100
+  expect part[2].bottom_mm == 202 and part[2].support_percent == 100 and part[2].gap_mm == 2
   expect loads(part) == [8_100, 2_000, 0]
 
   whole = checked(padded(800), 3)
-  expect loads(whole) == [8_100, 8_000, 0]
+  expect loads(whole) == [8_100, 8_000, 0] and whole[2].gap_mm == 0
 }
 
 test "the deck doesn't hold up a later box, however near it is" {
   (pad, top) = (low_carton("pad", (0, 0, 200, 400), 2), plain_carton("top", (0, 0, 800, 400)))
   findings = checked(stack_of([[pad], [top]]), 3)
   expect faults(findings) == "top:support" and loads(findings) == [10_000, 0]
-  expect findings[1].support_percent == 25
+  expect findings[1].support_percent == 25 and findings[1].gap_mm == 0
 }
 
 test "a box gets no support from one of its own layer, until it's listed in a later one" {
@@ -86,7 +87,7 @@ test "a box gets no support from one of its own layer, until it's listed in a la
 
   later = checked(stack_of([base, [c], [d]]), 3, support: 80)
   expect passes(later) and loads(later) == [8_000, 12_000, 2_000, 0]
-  expect later[3].support_percent == 100
+  expect later[3].support_percent == 100 and later[3].gap_mm == 3
 }
 
 test "overlapping boxes that tie across a gap are all touched, and hide a lower one" {
