@@ -9,7 +9,9 @@ import contextlib
 import http.client
 import json
 import os
+import pathlib
 import subprocess
+import tarfile
 import time
 
 LOADER, SUPERVISOR = "lee-0123456789abcdef", "sue-0123456789abcdef"
@@ -17,9 +19,10 @@ SETTINGS = {**os.environ, "LOADER_TOKENS": f"lee:{LOADER}", "SUPERVISOR_TOKENS":
 
 
 @contextlib.contextmanager
-def server():
+def server(data="data"):
     """Runs the server for the length of a block, and then kills it without warning."""
-    with subprocess.Popen([os.environ["PROGRAM"]], env=SETTINGS, stdout=subprocess.PIPE) as process:
+    settings = {**SETTINGS, "DATA": data}
+    with subprocess.Popen([os.environ["PROGRAM"]], env=settings, stdout=subprocess.PIPE) as process:
         try:
             assert process.stdout.readline(), "the server didn't start"
             yield process
@@ -144,3 +147,38 @@ with server() as process:
 
     process.terminate()
     assert process.wait(15) == 0, "the server didn't stop cleanly"
+
+# The last build without a tolerance wrote this data, which is here without its reserved space. It was
+# given the limits 70 and 20, sealed one plan, and refused one with a box 3 mm above another.
+with tarfile.open(pathlib.Path(__file__).parent / "data/before_tolerance.tar.gz") as archive:
+    archive.extractall("old")
+
+old_limits = {"min_support_percent": 70, "max_overhang_mm": 20, "height_tolerance_mm": 0}
+old_seal = {"at": "2027-01-06T09:51:39.003Z", "by": "lee", "limits": old_limits}
+old_refusal = {
+    "at": "2027-01-06T09:51:39.006Z", "by": "lee", "revision": 1, "action": "refused",
+    "limits": old_limits,
+    "at_fault": [{
+        "id": "top", "layer": 2, "faults": ["support"], "bottom_mm": 200, "support_percent": 60,
+        "gap_mm": 0, "overhang_mm": 0, "load_g": 0, "max_load_g": 1_000_000,
+    }],
+}
+
+
+def check_old_records():
+    assert call("GET", "/limits/history", 200)["items"][0]["limits"] == old_limits
+    assert call("GET", sealed, 200)["seal"] == old_seal
+    assert call("GET", sealed + "/history", 200)["items"][1]["limits"] == old_limits
+    assert call("GET", refused + "/history", 200)["items"][1] == old_refusal
+
+
+with server("old/data"):
+    refused, sealed = ["/plans/" + it["id"] for it in call("GET", "/plans", 200)["items"]]
+    assert call("GET", "/limits", 200) == old_limits
+    check_old_records()
+    call("PUT", "/limits", 200, {**old_limits, "height_tolerance_mm": 3}, SUPERVISOR)
+    assert call("POST", refused + "/seal", 200)["seal"]["limits"]["height_tolerance_mm"] == 3
+
+with server("old/data"):
+    assert call("GET", "/limits", 200)["height_tolerance_mm"] == 3
+    check_old_records()
