@@ -21,9 +21,14 @@ pub fn add_routes(edit router: http.Router<Text>) {
   router.read("GET /plans", list)
   router.read("GET /plans/:id", show)
   router.read("GET /plans/:id/revisions/:revision", show_revision)
-  router.read("GET /plans/:id/check", check_plan)
-  router.write("POST /plans/:id/seal", seal)
   router.write("POST /plans/:id/reopen", reopen)
+
+  // The slowest plan takes about 1.5 s to inspect, and by default a change is stopped after 1 s.
+  // The limits on a plan are what bound the work, so this leaves room for a slow machine.
+  router.with(http.Options { cpu: 30s }, group => {
+    group.read("GET /plans/:id/check", check_plan)
+    group.write("POST /plans/:id/seal", seal)
+  })
 }
 
 data SealView is Json { at: Moment, by: Text, limits: Limits }

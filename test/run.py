@@ -19,10 +19,11 @@ SETTINGS = {**os.environ, "LOADER_TOKENS": f"lee:{LOADER}", "SUPERVISOR_TOKENS":
 
 
 @contextlib.contextmanager
-def server(data="data"):
+def server(data="data", log=None):
     """Runs the server for the length of a block, and then kills it without warning."""
     settings = {**SETTINGS, "DATA": data}
-    with subprocess.Popen([os.environ["PROGRAM"]], env=settings, stdout=subprocess.PIPE) as process:
+    with subprocess.Popen([os.environ["PROGRAM"]], env=settings, stdout=subprocess.PIPE,
+                          stderr=log) as process:
         try:
             assert process.stdout.readline(), "the server didn't start"
             yield process
@@ -41,11 +42,11 @@ def call(method, path, status, body=None, token=LOADER):
     return json.loads(text)
 
 
-def box(number, x=0, y=0, length=10_000, width=10_000):
-    """The heaviest and highest box, with the longest id."""
+def box(number, x=0, y=0, length=10_000, width=10_000, height=10_000):
+    """The heaviest box, and by default the largest, with the longest id."""
     return {
         "id": f"{number:04}" + "\N{PACKAGE}" * 60,
-        "x_mm": x, "y_mm": y, "length_mm": length, "width_mm": width, "height_mm": 10_000,
+        "x_mm": x, "y_mm": y, "length_mm": length, "width_mm": width, "height_mm": height,
         "weight_g": 10_000_000, "max_load_g": 1_000_000_000,
     }
 
@@ -88,6 +89,29 @@ stairs = stack([
     [box(i, x=10 * i, y=10 * i, length=2000, width=2000) for i in range(500)],
     [box(500 + i, length=7000, width=7000) for i in range(500)],
 ])
+
+# A development build, which is the kind that logs each request, is some 15 times slower at sweeping.
+# So it gets fewer boxes to do that for. With --thorough, as in the gate, the build is optimized.
+with server("probe", log=subprocess.PIPE) as process:
+    call("GET", "/limits", 200)
+    process.terminate()
+    lids = 20 if b"GET /limits 200" in process.stderr.read() else 333
+
+# A nest on 50 sheets, each a millimetre lower than the last. At the widest tolerance each of those
+# heights takes another sweep of all the boxes above it, so these are the slowest contacts to measure.
+terraces = stack([
+    [box(i, height=9999 - i) for i in range(50)]
+    + [box(50 + i, x=1 + i, y=10 * i, length=9998 - 2 * i, width=15) for i in range(617)],
+    [box(667 + i) for i in range(lids)],
+])
+
+# This one passes, so a seal inspects it twice. Each of 50 layers of pads leaves a millimetre of the
+# last one showing on either side, and 400 slats lie across them all.
+pads = stack(
+    [[box(12 * n + i, x=830 * i + n, length=830 - 2 * n, height=1) for i in range(12)]
+     for n in range(50)]
+    + [[box(600 + i, y=25 * i, length=9960, width=25) for i in range(400)]]
+)
 
 for shared in [f"sue:{LOADER}", f"lee:{SUPERVISOR}"]:
     settings = {**SETTINGS, "LOADER_TOKENS": shared}
@@ -147,6 +171,28 @@ with server() as process:
 
     process.terminate()
     assert process.wait(15) == 0, "the server didn't stop cleanly"
+
+with server("widest"):
+    widest = {"min_support_percent": 100, "max_overhang_mm": 0, "height_tolerance_mm": 50}
+    call("PUT", "/limits", 200, widest, SUPERVISOR)
+
+    def call_in_time(method, path, status):
+        started = time.monotonic()
+        reply = call(method, path, status)
+        assert time.monotonic() - started < 5, f"{method} {path} took too long"
+        return reply
+
+    plan = "/plans/" + call("POST", "/plans", 201, terraces)["id"]
+    boxes = call_in_time("GET", plan + "/check", 200)["boxes"]
+    assert call_in_time("POST", plan + "/seal", 422)["at_fault"] == boxes
+    assert [(it["support_percent"], it["gap_mm"]) for it in boxes[667:]] == [(100, 1)] * lids
+    assert [it["load_g"] > 0 for it in boxes[:667]] == [True] + [False] * 49 + [True] * 617
+
+    call("PUT", plan, 200, pads)
+    boxes = call_in_time("GET", plan + "/check", 200)["boxes"]
+    assert [(it["support_percent"], it["gap_mm"]) for it in boxes[600:]] == [(100, 49)] * 400
+    assert [it["load_g"] for it in boxes[:12]] == [823_333_334] * 12
+    call_in_time("POST", plan + "/seal", 200)
 
 # The last build without a tolerance wrote this data, which is here without its reserved space. It was
 # given the limits 70 and 20, sealed one plan, and refused one with a box 3 mm above another.
