@@ -121,6 +121,8 @@ fn rest_on_earlier(boxes: [Resting]) -> Bool {
 }
 
 spec fn contacts(boxes: [Resting], at: Int) -> [Int] {
+  claim every area in result { area >= 0 }
+
   box = boxes.get(at) else return []
   box.contacts
 }

@@ -3,7 +3,7 @@
 // Boxes are rigid and may be of any height. Each one is lowered until it meets the highest box
 // beneath it from an earlier layer. Each part of its base then touches the highest such box under
 // that part, if the gap between them is no more than the tolerance.
-part cover, cover_proofs, exposure
+part contact_proofs, cover, cover_proofs, exposure, exposure_proofs, squares, sweep_proofs
 
 import ./limits { Tolerance }
 import ./stack { Carton, Layer, Length, Pallet, Position, Stack, Weight, max_boxes }
@@ -104,6 +104,8 @@ pub data Resting { weight_g: Weight, contacts: List<Area> }
 
 pub fn rest(boxes: [Placed], tolerance: Tolerance) -> List<Resting> {
   require boxes.size <= max_boxes
+  claim never panics
+  claim terminates
   claim result.size == boxes.size
   claim every at, it in result {
     it.weight_g == boxes[at].box.weight_g and it.contacts == contacts(boxes, at, tolerance)
@@ -124,6 +126,13 @@ fn contact_areas(boxes: [Placed], at: Int, tolerance: Tolerance) -> List<Area> {
   }
 
   // The boxes in reach are level, so none of them hides another.
+  prove every lower in earlier {
+    touching(upper, lower, earlier, tolerance)
+      == if is_in_reach(upper, lower, tolerance) { shared_area(upper.box, lower.box) } else { 0 }
+  } by {
+    touching_bounds(upper, lower, earlier, tolerance)
+  }
+
   earlier.map(lower => {
     if is_in_reach(upper, lower, tolerance) { shared_area(upper.box, lower.box) } else { 0 }
   })
@@ -137,6 +146,8 @@ fn is_in_reach(upper: Placed, lower: Placed, tolerance: Tolerance) -> Bool {
 }
 
 fn boxes_in_reach(upper: Placed, earlier: [Placed], tolerance: Tolerance) -> List<Carton> {
+  claim result.size <= earlier.size and are_in_reach(result, upper, earlier, tolerance)
+
   earlier.filter(lower => is_in_reach(upper, lower, tolerance)).map(lower => lower.box)
 }
 
@@ -151,21 +162,26 @@ pub fn supported_area(
   has_overlap: Bool,
 ) -> Int {
   require 0 <= at < boxes.size <= max_boxes
-  proved require areas == contacts(boxes, at, tolerance)
+  require areas.size == at
   claim never panics
   claim 0 <= result <= 100_000_000 * boxes.size
-  claim if has_overlap or have_separate_tops(boxes) {
+  claim if areas == contacts(boxes, at, tolerance) and (has_overlap or have_separate_tops(boxes)) {
     result == held_up(boxes, at, pallet, tolerance)
       and result <= boxes[at].box.length_mm * boxes[at].box.width_mm
   }
 
   upper = boxes[at]
   if upper.layer == 1 { return area_over_deck(upper.box, pallet) }
+  earlier = boxes[..at]
+  proof squares_bounds(upper.box, (x, y) => is_held(upper, earlier, tolerance, x, y))
   if has_overlap {
-    return covered_area(upper.box, boxes_in_reach(upper, boxes[..at], tolerance))
+    others = boxes_in_reach(upper, earlier, tolerance)
+    proof reach_gives_support(upper, boxes[..at], tolerance, others)
+    return covered_area(upper.box, others)
   }
 
   // No two contacts coincide, so they can just be added up, which is quicker.
+  proof contacts_add_up(upper, earlier, tolerance)
   areas.sum(area => area)
 }
 

@@ -100,6 +100,16 @@ pub proof fn nothing_floats(stack: Stack, limits: Limits) {
       }
     }
   }
+
+  (boxes, tolerance) = (geometry.place(stack), limits.height_tolerance_mm)
+  prove every at, placed in boxes {
+    if placed.layer != 1 {
+      geometry.held_up(boxes, at, stack.pallet, tolerance)
+        <= geometry.contacts(boxes, at, tolerance).sum()
+    }
+  } by {
+    geometry.contacts_add_up(placed, boxes[..at], tolerance)
+  }
 }
 
 // No two boxes of a pallet that passes take up the same space, whichever layers they're in.
@@ -130,6 +140,18 @@ pub proof fn no_contact_is_missed(stack: Stack, limits: Limits) {
       }
     }
   }
+
+  placed = geometry.place(stack)
+  prove every at, upper in placed {
+    every lower_at, lower in placed[..at] {
+      if lower.layer < upper.layer and geometry.top_of(lower) == upper.bottom {
+        geometry.contacts(placed, at, limits.height_tolerance_mm)[lower_at]
+          == geometry.in_common(upper.box, lower.box)
+      }
+    }
+  } by {
+    geometry.touching_bounds(upper, lower, placed[..at], limits.height_tolerance_mm)
+  }
 }
 
 fn inspect_box(
@@ -142,12 +164,12 @@ fn inspect_box(
   pallet: Pallet,
   limits: Limits,
 ) -> Finding {
-  require 0 <= at < boxes.size <= max_boxes
-  proved require contacts == geometry.contacts(boxes, at, limits.height_tolerance_mm)
+  require 0 <= at < boxes.size <= max_boxes, contacts.size == at
   claim never panics
   claim result.load_g == load_g
   claim explains_its_faults(result, limits)
-  claim if names_first_overlap(overlaps, boxes, at, limits.height_tolerance_mm)
+  claim if contacts == geometry.contacts(boxes, at, limits.height_tolerance_mm)
+      and names_first_overlap(overlaps, boxes, at, limits.height_tolerance_mm)
       and (has_overlap or geometry.have_separate_tops(boxes)) {
     is_right(result, boxes, at, pallet, limits)
       and has_true_figures(result, boxes, at, pallet, limits.height_tolerance_mm)
