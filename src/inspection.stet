@@ -1,4 +1,6 @@
 // Measures each box of a stack, and says which are at fault.
+part guarantees
+
 import json { Json }
 import ./crush
 import ./geometry { Area, Placed, Resting }

@@ -9,12 +9,16 @@
 // - A finding shows a wrong figure, or a figure overflows. See `inspection.has_true_figures`, and
 //   `never panics` on `inspect`.
 // - A part of a base that's on two boxes counts twice as support. See `geometry.held_up`, which
-//   those claims go by, and cover_proofs.stet for why the code meets it.
+//   those claims go by, and cover_proofs.stet and contact_proofs.stet for why the code meets it.
+// - A box that's hidden under a higher one is given weight. See `geometry.touches`, and
+//   exposure_proofs.stet for why the code meets it.
 // - Weight is lost or counted twice. See `crush.all_weight_reaches_the_bottom`.
 // - A pallet passes with a box in mid-air, or inside another. See `inspection.nothing_floats` and
 //   `nothing_collides`.
 // - A pallet passes with a box on one that isn't given its weight. See
 //   `inspection.no_contact_is_missed`.
+// - A pallet passes with a box held up where it passes no weight, across too wide a gap, or through
+//   another box. Or a tolerance of 0 changes what touches what. See guarantees.stet.
 // - A plan that passes is refused, or a refusal goes unrecorded. See the claims on `plans.seal`.
 // - A reopening that names a revision opens another. See the claims on `plans.reopen`.
 // - A seal's reply differs from what was recorded. See `plan_routes.try_to_seal`.

@@ -1,0 +1,126 @@
+// What must hold of the tolerance, said of whole pallets and without regard to how they're checked.
+part of inspection
+
+// On a pallet that passes, a box is held up by just the area through which it passes weight down.
+pub proof fn support_bears_weight(stack: Stack, limits: Limits) {
+  spec boxes = geometry.place(stack)
+  spec tolerance = limits.height_tolerance_mm
+  claim if passes(inspect(stack, limits)) {
+    every at, placed in boxes {
+      placed.layer == 1
+        or geometry.held_up(boxes, at, stack.pallet, tolerance)
+          == resting_boxes(stack, limits)[at].contacts.sum()
+    }
+  }
+
+  if passes(inspect(stack, limits)) {
+    prove every at in 0..boxes.size { not is_crowded(boxes, at, tolerance) }
+    prove geometry.have_separate_tops(boxes)
+    prove every at, placed in boxes {
+      placed.layer == 1
+        or geometry.held_up(boxes, at, stack.pallet, tolerance)
+          == geometry.contacts(boxes, at, tolerance).sum()
+    } by {
+      prove geometry.have_separate_tops(boxes[..at])
+      geometry.contacts_add_up(placed, boxes[..at], tolerance)
+    }
+  }
+}
+
+// On a pallet that passes, one box touches another at a square just when it's above that box there,
+// by no more than the tolerance, with no box of any layer between them. So nothing is held up
+// through another box or across a wider gap, and no box that's lain on is spared the weight.
+pub proof fn touches_what_it_lies_on(
+  stack: Stack,
+  limits: Limits,
+  at: Int,
+  lower_at: Int,
+  x: Int,
+  y: Int,
+) {
+  spec boxes = geometry.place(stack)
+  spec tolerance = limits.height_tolerance_mm
+  claim if passes(inspect(stack, limits)) and 0 <= at < boxes.size and 0 <= lower_at < boxes.size {
+    (lower_at < at and geometry.touches(boxes[at], boxes[lower_at], boxes[..at], tolerance, x, y))
+      == lies_on(boxes[at], boxes[lower_at], boxes, tolerance, x, y)
+  }
+
+  if passes(inspect(stack, limits)) and 0 <= at < boxes.size and 0 <= lower_at < boxes.size {
+    prove every i in 0..boxes.size { not is_crowded(boxes, i, tolerance) }
+    prove every i, a in boxes {
+      every j, b in boxes {
+        if i != j and geometry.has_square(a.box, x, y) and geometry.has_square(b.box, x, y) {
+          if a.layer == b.layer {
+            a.bottom - geometry.top_of(b) > tolerance or b.bottom - geometry.top_of(a) > tolerance
+          } else if a.layer < b.layer {
+            i < j and geometry.top_of(a) <= b.bottom
+          } else {
+            j < i and geometry.top_of(b) <= a.bottom
+          }
+        }
+      }
+    } by {
+      prove geometry.in_common(a.box, b.box) > 0 and geometry.in_common(b.box, a.box) > 0
+      prove not overlap(boxes, i, j, tolerance)
+    }
+  }
+}
+
+spec fn lies_on(
+  upper: Placed,
+  lower: Placed,
+  boxes: [Placed],
+  tolerance: Int,
+  x: Int,
+  y: Int,
+) -> Bool {
+  geometry.has_square(upper.box, x, y)
+    and geometry.has_square(lower.box, x, y)
+    and 0 <= upper.bottom - geometry.top_of(lower) <= tolerance
+    and every other in boxes {
+      not geometry.has_square(other.box, x, y)
+        or geometry.top_of(other) <= geometry.top_of(lower)
+        or other.bottom >= upper.bottom
+    }
+}
+
+// In any stack, no weight is passed across a gap that's wider than the tolerance, and none is
+// shown.
+pub proof fn no_gap_is_too_wide(stack: Stack, limits: Limits) {
+  spec boxes = geometry.place(stack)
+  spec tolerance = limits.height_tolerance_mm
+  claim every at, upper in boxes {
+    every lower_at, area in resting_boxes(stack, limits)[at].contacts {
+      area == 0 or 0 <= upper.bottom - geometry.top_of(boxes[lower_at]) <= tolerance
+    }
+  }
+
+  claim every finding in inspect(stack, limits) { 0 <= finding.gap_mm <= tolerance }
+
+  prove every at, upper in boxes {
+    every lower_at, lower in boxes[..at] {
+      geometry.contacts(boxes, at, tolerance)[lower_at] == 0
+        or 0 <= upper.bottom - geometry.top_of(lower) <= tolerance
+    }
+  } by {
+    geometry.touching_bounds(upper, lower, boxes[..at], tolerance)
+  }
+}
+
+// With no tolerance, a box touches just the boxes of earlier layers that are level with its base,
+// and each of them all over, as it did before there was one. That holds where boxes overlap too.
+pub proof fn no_tolerance_is_exact(stack: Stack, at: Int, lower_at: Int, x: Int, y: Int) {
+  spec boxes = geometry.place(stack)
+  claim if 0 <= lower_at < at < boxes.size {
+    (upper, lower) = (boxes[at], boxes[lower_at])
+    is_level = lower.layer < upper.layer and geometry.top_of(lower) == upper.bottom
+    is_shared = geometry.has_square(upper.box, x, y) and geometry.has_square(lower.box, x, y)
+    area = if is_level { geometry.in_common(upper.box, lower.box) } else { 0 }
+    geometry.touches(upper, lower, boxes[..at], 0, x, y) == (is_level and is_shared)
+      and geometry.contacts(boxes, at, 0)[lower_at] == area
+  }
+
+  if 0 <= lower_at < at < boxes.size {
+    geometry.touching_bounds(boxes[at], boxes[lower_at], boxes[..at], 0)
+  }
+}
