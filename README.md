@@ -6,6 +6,10 @@ sealed plan. NOTES.md has the finer rules.
 **Tipping isn't checked,** at any support limit. A box that has enough support passes even if its centre
 is over thin air, and so does a leaning column of such boxes.
 
+Real cartons differ a little in height, so supervisors can set a **height tolerance** of up to 50 mm. A box
+then also rests on those that are no more than that below its base. They support it and share its weight,
+so a short, weak box may be crushed where it used to carry nothing. The tolerance starts at 0.
+
 ## Running it
     stet build
     export LOADER_TOKENS=lee:[REDACTED]
@@ -16,7 +20,8 @@ Each variable is a comma-separated list of `name:token` pairs. Use random tokens
 and restart to change them. It listens on `HOST` and `PORT` (127.0.0.1:8080), and keeps its data in the
 folder `DATA` (data/). If it's called by a host name, list that in `HOSTS`.
 
-The data only grows, since every revision and every refusal is kept for good.
+The data only grows, since every revision and every refusal is kept for good. Data from before
+the tolerance opens as it is, but take a backup first, since the older build may not open it afterward.
 
 ## Trying it
 Here a box of 12 kg sits on one that can bear 10 kg:
@@ -36,9 +41,10 @@ Here a box of 12 kg sits on one that can bear 10 kg:
 So the seal is refused, with 422:
 
     {"error": "unsafe_stack", "message": "the plan has 1 box at fault",
-     "limits": {"min_support_percent": 70, "max_overhang_mm": 20},
+     "limits": {"min_support_percent": 70, "max_overhang_mm": 20, "height_tolerance_mm": 0},
      "at_fault": [{"id": "eggs", "layer": 1, "faults": ["crush"], "bottom_mm": 0,
-                   "support_percent": 100, "overhang_mm": 0, "load_g": 12000, "max_load_g": 10000}]}
+                   "support_percent": 100, "gap_mm": 0, "overhang_mm": 0, "load_g": 12000,
+                   "max_load_g": 10000}]}
 
 With lighter tins it's sealed, and stays so until Sue reopens it:
 
@@ -60,14 +66,17 @@ With lighter tins it's sealed, and stays so until Sue reopens it:
 | `GET /plans/:id/history` | Lists who `created`, `revised`, was `refused`, `sealed` and `reopened`, and when |
 | `GET /plans/:id/revisions/:n` | Shows the stack as it was in that revision |
 | `GET /limits`, `GET /limits/history` | Show the limits, and who has set them |
-| `PUT /limits` | Sets both limits. Supervisors only |
+| `PUT /limits` | Sets the limits. `height_tolerance_mm` may be left out, to keep it. Supervisors only |
 | `GET /healthz` | Answers while the server is up, and needs no token |
 
 - Lengths are whole millimetres and weights whole grams. Layers go from the bottom up. `x_mm` and `y_mm`
   place a box's corner from the pallet's, along its length and width, and may be negative.
 - A box's `faults` are any of `support`, `overhang`, `crush` and `overlap`, which means that it takes up
-  the same space as another in its layer, or lies directly on or under one. `overlaps` then names one
-  such box.
+  the same space as another in its layer, or lies on or under one, with a gap of no more than the
+  tolerance. `overlaps` then names one such box.
+- Each part of a box's base *touches* the highest box of an earlier layer under it, if the gap is no more
+  than the tolerance. Support and loads both go by that. `gap_mm` is the widest gap to a box that it
+  touches, or 0, so it shows where a plan relies on the tolerance.
 - `support_percent` is the share of a box's base that rests on something, rounded down. A part that's on
   several overlapping boxes counts once.
 - `load_g` is a box's true load, which is what dividing by contact area gives with no rounding, rounded
@@ -80,22 +89,29 @@ With lighter tins it's sealed, and stays so until Sue reopens it:
 - A write that's repeated within a day with the same `Idempotency-Key` header is done only once.
 
 ## What's proved, and what's tested
-**Proved of the check,** for every stack that can be stored:
+**Proved of the check,** for every stack that can be stored, at every tolerance:
 - It always finishes, and no load or other figure overflows.
 - Every box is checked, at the height where it would come to rest on the earlier layers.
 - A box gets a `support`, `overhang` or `overlap` fault just when it breaks that rule, and a stack passes
   just when no box has a fault.
 - A box that can bear its true load never gets a `crush` fault, and one that's over by a milligram or
   more always does. `load_g` is the true load rounded up, with the same allowance.
-- A box's `layer`, `bottom_mm`, `support_percent` and `overhang_mm` are its true ones, and `overlaps` is
-  the first box of its layer that it really overlaps. A figure is past its limit just when the box has
-  that fault.
+- A box's `layer`, `bottom_mm`, `support_percent`, `gap_mm` and `overhang_mm` are its true ones, and
+  `overlaps` is the first box of its layer that it really overlaps. A figure is past its limit just when
+  the box has that fault.
+- The area of contact between two boxes is the number of square millimetres at which they touch. No weight
+  is passed across a gap that's wider than the tolerance, and `gap_mm` is never more than it.
 - Above the first layer, support is the share of the base that touches at least one box of an earlier
   layer, with each square millimetre counted once, even where boxes overlap. It's never over 100%.
 - The load that's worked out for a box is what the boxes on it pass down. Each divides its weight and
   its load by contact area, to within a picogram a share, and exactly the stack's weight reaches the bottom.
 - In a stack that passes, under any limits, every box rests on the deck or on another box, no two take up
   the same space, and a box that lies on another always passes weight to it.
+- In a stack that passes, a box above the first layer is held up by just the area through which it passes
+  weight down. It touches another just where it's above that box, within the tolerance, with no box of any
+  layer between them.
+- At a tolerance of 0, a box touches just the boxes of earlier layers that are level with its base, and
+  all of each that's under it, as it did before there was a tolerance.
 
 Where boxes overlap, the "true" load is what dividing by the whole contact with each of them gives.
 
@@ -131,5 +147,7 @@ as when damaged data lacks a plan's stack.
 - That a history's pages are in order and leave nothing out, the JSON of any reply but a refusal, and what
   the other replies show.
 - That nothing acknowledged is lost in a race, a crash or a disk fault, and a repeat is done only once.
-- That the largest and heaviest plans fit the server's limits. One with no overlap is checked in about
-  20 ms, and the slowest that we could make with overlaps in about 100 ms.
+- That a request which leaves out the tolerance keeps it, and that data from before the tolerance opens.
+- That the largest and heaviest plans fit the server's limits. At a tolerance of 0, one with no overlap is
+  checked in about 20 ms, and the slowest that we could make with overlaps in about 100 ms. At 50 mm those
+  times are about 250 ms and 1.5 s. Other writes wait while a seal is checked.
