@@ -126,8 +126,6 @@ proof fn drift_grows(boxes: [Resting], found: [Burden], first: Int, at: Int) {
   (area, share) = (contacts(boxes, first)[at], found[first].shares[at])
   total = found[first].load + weight(boxes[first])
   rounding = share * whole - total * area
-  prove area >= 0
-  prove is_fair_share(share, total, area, contacts(boxes, first).sum())
   prove drift(boxes, found, first, at)
     == whole * drift(boxes, found, first + 1, at)
       + per * rounding

@@ -18,12 +18,10 @@ fn exposed_areas(upper: Placed, earlier: [Placed], tolerance: Tolerance) -> List
   claim result == earlier.map(lower => touching(upper, lower, earlier, tolerance))
 
   cuts = cuts_across(upper.box, boxes_in_reach(upper, earlier, tolerance))
-  prove are_strips(cuts, upper, earlier, tolerance)
   edges = edges_in_reach(upper, earlier, tolerance, cuts)
   open = open_areas(edges, cuts)
   var before_near = List.filled(earlier.size, 0), before_far = List.filled(earlier.size, 0)
   for i, edge in edges {
-    invariant before_near.size == earlier.size and before_far.size == earlier.size
     invariant every at, lower in earlier {
       before_near[at]
         == if has_edge(edges[..i], at, true) { open_to(upper, lower, earlier, true) } else { 0 }
@@ -64,11 +62,6 @@ fn edges_in_reach(
   var edges = List<Edge>()
   for at, lower in earlier {
     invariant edges.size <= 2 * at
-    invariant every edge in edges { is_edge_in_reach(edge, upper, earlier, tolerance, cuts) }
-    invariant every i in 0..at {
-      not is_in_reach(upper, earlier[i], tolerance)
-        or (has_edge(edges, i, true) and has_edge(edges, i, false))
-    }
 
     if not is_in_reach(upper, lower, tolerance) { continue }
     edge = near_edge(upper.box, lower, at, cuts)
@@ -109,9 +102,7 @@ fn open_areas(edges: [Edge], cuts: [Int]) -> List<Int> {
   tops.dedup()
 
   var open = List.filled(edges.size, 0)
-  prove every edge in edges { tops.has(edge.top) }
   for done, top in tops {
-    invariant open.size == edges.size
     invariant every i, edge in edges {
       if tops[..done].has(edge.top) { open[i] == open_area(edges, cuts, edge, edge.end) }
     }
@@ -133,16 +124,7 @@ fn sweep(edges: [Edge], cuts: [Int], top: Int, edit open: [Int]) {
 
   var lines = List.filled(cuts.size - 1, Line { covered: 0, reach: 0 })
   for done, edge in edges {
-    invariant lines.size == cuts.size - 1
     invariant every strip, line in lines { is_swept(line, edges, top, strip, done) }
-    invariant every i, it in edges {
-      open[i]
-        == if i < done and it.top == top {
-          open_area(edges, cuts, it, it.end)
-        } else {
-          (old open)[i]
-        }
-    }
 
     spec before = lines
     if edge.top == top {
@@ -171,7 +153,6 @@ fn read_open_area(lines: [Line], cuts: [Int], edge: Edge) -> Int {
 
   var area = 0
   for i in edge.first..edge.end {
-    invariant area == reading(lines, cuts, edge, i)
     invariant 0 <= area <= 10_000 * (cuts[i] - cuts[0])
 
     area += (cuts[i + 1] - cuts[i]) * Int(max(lines[i].reach, edge.y) - lines[i].covered)

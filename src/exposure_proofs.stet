@@ -124,26 +124,6 @@ proof fn edges_show_higher(
   require 0 <= strip < cuts.size - 1, cuts[strip] <= x < cuts[strip + 1]
   require upper.box.y_mm <= y < upper.box.y_mm + upper.box.width_mm, upper.bottom - top <= tolerance
   claim is_hidden(edges, top, strip, y - upper.box.y_mm) == has_higher(upper, earlier, top, x, y)
-
-  prove has_square(upper.box, x, y)
-  prove every lower in earlier {
-    if is_in_reach(upper, lower, tolerance) { spans(lower.box, x) == spans(lower.box, cuts[strip]) }
-  }
-
-  prove every edge in edges {
-    if is_above(edge, top, strip) and edge.y <= y - upper.box.y_mm < edge.far {
-      is_under(earlier[edge.at], upper, x, y) and top_of(earlier[edge.at]) > top
-    }
-  }
-
-  prove every at, other in earlier {
-    if is_under(other, upper, x, y) and top_of(other) > top {
-      is_hidden(edges, top, strip, y - upper.box.y_mm)
-    }
-  } by {
-    prove is_in_reach(upper, other, tolerance)
-    prove has_edge(edges, at, true)
-  }
 }
 
 proof fn line_is_open(
@@ -217,13 +197,6 @@ proof fn strip_is_open(
     }
 
     line_is_open(edges, edge, upper, lower, earlier, strip, end - 1, far_side)
-    prove spans(lower.box, end - 1) == (edge.first <= strip < edge.end)
-    prove on_line_before(
-      upper.box,
-      (x, y) => is_open(upper, lower, earlier, edge.y, x, y),
-      end - 1,
-      far_side,
-    ) == length
   }
 }
 

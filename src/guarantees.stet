@@ -21,7 +21,6 @@ pub proof fn support_bears_weight(stack: Stack, limits: Limits) {
         or geometry.held_up(boxes, at, stack.pallet, tolerance)
           == geometry.contacts(boxes, at, tolerance).sum()
     } by {
-      prove geometry.have_separate_tops(boxes[..at])
       geometry.contacts_add_up(placed, boxes[..at], tolerance)
     }
   }
@@ -61,7 +60,6 @@ pub proof fn touches_what_it_lies_on(
       }
     } by {
       prove geometry.in_common(a.box, b.box) > 0 and geometry.in_common(b.box, a.box) > 0
-      prove not overlap(boxes, i, j, tolerance)
     }
   }
 }

@@ -55,16 +55,6 @@ spec fn is_swept(line: Line, edges: [Edge], top: Int, strip: Int, done: Int) -> 
       or every y in Int(edges[done].y)..Int(line.reach) { is_hidden(edges, top, strip, y) })
 }
 
-proof fn stretch_is_even(edges: [Edge], top: Int, strip: Int, start: Int, end: Int, is_open: Bool) {
-  require 0 <= start <= end
-  require every y in start..end { is_hidden(edges, top, strip, y) != is_open }
-  decreases end - start
-  claim open_before(edges, top, strip, end)
-    == open_before(edges, top, strip, start) + if is_open { end - start } else { 0 }
-
-  if end > start { stretch_is_even(edges, top, strip, start, end - 1, is_open) }
-}
-
 proof fn line_reads_right(line: Line, edges: [Edge], cuts: [Int], top: Int, strip: Int, done: Int) {
   require can_sweep(edges, cuts), 0 <= done < edges.size, is_swept(line, edges, top, strip, done)
   claim open_before(edges, top, strip, edges[done].y)
@@ -76,10 +66,6 @@ proof fn line_reads_right(line: Line, edges: [Edge], cuts: [Int], top: Int, stri
     prove every i, edge in edges {
       if is_above(edge, top, strip) { edge.far <= line.reach or edge.y >= next.y }
     }
-
-    stretch_is_even(edges, top, strip, line.reach, next.y, true)
-  } else {
-    stretch_is_even(edges, top, strip, next.y, line.reach, false)
   }
 }
 
@@ -103,10 +89,8 @@ proof fn one_more_is_swept(
   claim is_swept(line, edges, top, strip, done + 1)
 
   next = edges[done]
-  prove done + 1 == edges.size or next.y <= edges[done + 1].y
   if is_above(next, top, strip) and next.far > was.reach {
     line_reads_right(was, edges, cuts, top, strip, done)
-    stretch_is_even(edges, top, strip, next.y, next.far, false)
   }
 }
 
