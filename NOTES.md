@@ -1,11 +1,15 @@
 # Notes
 
 ## Open questions about the spec
-None.
+**May a customer's limit be laxer than the warehouse's?** The ticket says that a plan is held to each limit
+that it gives, and its cases are all stricter. If a laxer one replaced the warehouse's, any loader could seal
+a pallet that the supervisors' limits refuse, against SPEC.md and rules 1 and 5. So for now it's stored and
+shown as given, but the warehouse's limit still applies, and is the figure shown in `limits`. If some
+customers should get laxer terms, who approves them?
 
 ## What must always hold
 1. A pallet is sealed only if every box is supported enough, overhangs no more than is allowed, and
-   can bear the weight on it, by the limits in force at that moment. A box's true load is what dividing
+   can bear the weight on it, by the warehouse's limits at that moment. A box's true load is what dividing
    by contact area gives with no rounding, and one that's over by a milligram or more is always at fault.
 2. Weight is passed down by contact area, and none of it is lost or counted twice, at any tolerance.
 3. A pallet that's refused has every box at fault named, and no other, each with its true figures, even
@@ -13,12 +17,15 @@ None.
    passes is never refused.
 4. A sealed plan doesn't change until it's reopened, and then it has to pass again. A reopening that
    names a revision never opens a different one.
-5. Only a supervisor reopens a plan or sets the limits.
+5. Only a supervisor reopens a plan or sets the warehouse's limits.
 6. Every change and every refused seal is recorded, with who made it and when. The record says what
    really happened, and is never rewritten.
 7. In a pallet that passes, a box is held up just where it passes weight down, never across a gap wider
    than the tolerance, and never through another box.
 8. At a tolerance of 0, every verdict and figure is what it was before there was a tolerance.
+9. A pallet that breaks one of its customer's limits is never sealed.
+10. A plan's customer limits affect no other plan, and a plan without any is answered just as it was
+    before there were customer limits.
 
 ## Other rules
 - There's one warehouse. Everyone who's signed in sees every plan, and may revise or seal any open one.
@@ -45,6 +52,12 @@ None.
 - The support limit is 1 to 100%, the overhang limit 0 to 10,000 mm, and the height tolerance 0 to 50 mm.
   They start at 100%, 0 mm and 0 mm. A request that sets the limits and leaves out the tolerance keeps
   the one in force. A null tolerance is a bad value.
+- A stack's `customer_limits` may give a support limit, an overhang limit, both or neither, in the same
+  ranges. A null or any other field, even the height tolerance, is a bad value.
+- A plan is judged by the stricter of its customer's limit and the warehouse's, for support and overhang
+  separately, at the moment of the check or the seal. Those are the `limits` that are shown and recorded.
+- `customer_limits` belongs to a revision, and is shown as it was given, even if it's `{}`. A revision that
+  leaves it out has none, so any loader can change or drop it by revising an open plan.
 - Changing the limits doesn't reopen a sealed pallet. Its seal shows the limits that it passed under.
 - Limits that were saved before there was a tolerance show it as 0, and the boxes of the refusals from
   then show `gap_mm` 0.
