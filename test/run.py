@@ -228,3 +228,19 @@ with server("old/data"):
 with server("old/data"):
     assert call("GET", "/limits", 200)["height_tolerance_mm"] == 3
     check_old_records()
+
+# The last build without customer limits wrote this data. It was given the limits 70, 20 and 3, sealed
+# one plan and refused another. replies.json has what it then answered, for each path that can be read.
+with tarfile.open(pathlib.Path(__file__).parent / "data/before_customer_limits.tar.gz") as archive:
+    archive.extractall("plain")
+
+old_replies = json.loads(pathlib.Path("plain/replies.json").read_text())
+
+
+def check_old_replies():
+    for path, reply in old_replies.items():
+        assert json.dumps(call("GET", path, 200), separators=(",", ":")) == reply, path
+
+
+with server("plain/data"):
+    check_old_replies()
