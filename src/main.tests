@@ -742,6 +742,62 @@ test "a plan's life agrees with a plain model" (steps: Steps) with scenarios {
   })
 }
 
+// The stack's JSON, with `terms` as its customer limits.
+fn with_terms(stack: Stack, terms: Str) -> Text {
+  json.encode(stack).replace(`"pallet":`, "\"customer_limits\":{terms},\"pallet\":")
+}
+
+fn add_customer_plan(stack: Stack, terms: Str) -> Text {
+  "/plans/{person("lee").post("/plans", with_terms(stack, terms)).text_at("id")}"
+}
+
+test "customer limits are shown as they were given, and belong to their revision" with scenarios {
+  terms = each(
+    `{}`,
+    `{"min_support_percent":1}`,
+    `{"max_overhang_mm":10000}`,
+    `{"min_support_percent":100,"max_overhang_mm":0}`,
+  )
+  with_server(() => {
+    (lee, plan) = (person("lee"), add_customer_plan(sound_stack(), terms))
+    expect lee.get(plan).json_at("stack") == with_terms(sound_stack(), terms)
+
+    _ = lee.put(plan, json.encode(sound_stack()))
+    expect lee.get("{plan}/revisions/1").json_at("customer_limits") == terms
+    for path in [plan, "{plan}/revisions/2"] {
+      expect not lee.get(path).contains("customer_limits")
+    }
+  })
+}
+
+test "bad customer limits are refused by name, and nothing is stored" with scenarios {
+  with_server(() => {
+    (lee, plan) = (person("lee"), add_plan(sound_stack()))
+    for (terms, field) in [
+      (`{"min_support_percent":0}`, "customer_limits.min_support_percent"),
+      (`{"min_support_percent":101}`, "customer_limits.min_support_percent"),
+      (`{"min_support_percent":null}`, "customer_limits.min_support_percent"),
+      (`{"max_overhang_mm":-1}`, "customer_limits.max_overhang_mm"),
+      (`{"max_overhang_mm":1.5}`, "customer_limits.max_overhang_mm"),
+      (`{"max_overhang_mm":10001}`, "customer_limits.max_overhang_mm"),
+      (`{"max_overhang_mm":null}`, "customer_limits.max_overhang_mm"),
+      (`{"max_overhang_mm":"5"}`, "customer_limits.max_overhang_mm"),
+      (`{"height_tolerance_mm":3}`, "customer_limits.height_tolerance_mm"),
+      (`{"max_overhang_mm":5,"overhang":null}`, "customer_limits.overhang"),
+      ("null", "customer_limits"),
+      ("[]", "customer_limits"),
+    ] {
+      body = with_terms(sound_stack(), terms)
+      for reply in [lee.post("/plans", body), lee.put(plan, body)] {
+        expect reply.status() == 400 and reply.text_at("field") == field
+      }
+    }
+
+    expect lee.get("/plans").int_at("items.size") == 1 and history_of(plan) == "lee created 1"
+    expect lee.get("{plan}/revisions/2").status() == 404
+  })
+}
+
 // The access test and the request search find each route by themselves.
 fn set_up_warehouse(name: Str) -> Customer {
   (sue, lee) = (person("sue"), person("lee"))

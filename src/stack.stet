@@ -1,6 +1,7 @@
 // How a pallet is stacked, as a loader describes it. Lengths are in millimetres and weights are in
 // grams. These types refuse a description that makes no sense, but not one that's unsafe.
 import json { Json }
+import ./limits { CustomerLimits }
 
 pub const max_boxes = 1_000
 
@@ -36,7 +37,14 @@ pub type Layers = List<Layer>
   where has_fitting_count(it) and has_distinct_ids(it),
     "must have 1 to 1000 boxes, each with its own id"
 
-pub data Stack is Json { reference: Label, pallet: Pallet, layers: Layers }
+pub data Stack {
+  reference: Label,
+  customer_limits: CustomerLimits? = none,  // It may be left out, but it can't be null.
+  pallet: Pallet,
+  layers: Layers,
+}
+
+pub Stack is Json { null_is_none = false }
 
 fn has_fitting_count(layers: [Layer]) -> Bool {
   1 <= layers.sum(layer => layer.boxes.size) <= max_boxes
