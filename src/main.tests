@@ -798,6 +798,103 @@ test "bad customer limits are refused by name, and nothing is stored" with scena
   })
 }
 
+// Box a overhangs by 10 mm, and has 97% support.
+fn overhanging_stack() -> Stack { stack_of([[plain_carton("a", (-10, 0, 400, 400))]]) }
+
+// Box a starts at `x`, and the top box has 80% of its base on it.
+fn shifted_stack(x: Int) -> Stack {
+  stack_of([[plain_carton("a", (x, 0, 400, 400))], [plain_carton("top", (x + 80, 0, 400, 400))]])
+}
+
+test "a plan is held to its customer's overhang limit, revision by revision" with scenarios {
+  with_server(() => {
+    (lee, sue) = (person("lee"), person("sue"))
+    (nine, ten) = (`{"max_overhang_mm":9}`, `{"max_overhang_mm":10}`)
+    _ = sue.put("/limits", limits_json(70, 20))
+    plan = add_customer_plan(overhanging_stack(), nine)
+    refusal = lee.post("{plan}/seal", "")
+    expect named_in(refusal) == `a["overhang"]` and refusal.json_at("limits") == limits_json(70, 9)
+    expect refusal.int_at("at_fault.0.overhang_mm") == 10
+    expect refusal.int_at("at_fault.0.support_percent") == 97
+
+    _ = lee.put(plan, with_terms(overhanging_stack(), ten))
+    expect lee.post("{plan}/seal", "").json_at("seal.limits") == limits_json(70, 10)
+
+    power_loss()
+    start([])
+    expect lee.get("{plan}/revisions/1").json_at("customer_limits") == nine
+    expect lee.get("{plan}/revisions/2").json_at("customer_limits") == ten
+    expect lee.get(plan).json_at("stack.customer_limits") == ten
+    expect history_of(plan) == "lee created 1, lee refused 1, lee revised 2, lee sealed 2"
+    events = lee.get("{plan}/history")
+    expect events.json_at("items.1.limits") == limits_json(70, 9)
+    expect events.json_at("items.3.limits") == limits_json(70, 10)
+
+    _ = sue.post("{plan}/reopen", torn)
+    _ = lee.put(plan, json.encode(overhanging_stack()))
+    third = lee.get("{plan}/revisions/3")
+    expect third.status() == 200 and not third.contains("customer_limits")
+    expect lee.get("{plan}/check").json_at("limits") == limits_json(70, 20)
+  })
+}
+
+test "a check holds a plan to its customer's support limit" with scenarios {
+  with_server(() => {
+    _ = person("sue").put("/limits", limits_json(70, 20))
+    (lee, plan) = (person("lee"), add_customer_plan(shifted_stack(0), `{"min_support_percent":81}`))
+    report = lee.get("{plan}/check")
+    expect report.json_at("passes") == "false" and report.json_at("limits") == limits_json(81, 20)
+    expect report.int_at("at_fault.size") == 1 and report.text_at("at_fault.0.id") == "top"
+    expect report.json_at("at_fault.0.faults") == `["support"]`
+    expect report.int_at("at_fault.0.support_percent") == 80
+
+    _ = lee.put(plan, with_terms(shifted_stack(0), `{"min_support_percent":80}`))
+    expect lee.get("{plan}/check").json_at("passes") == "true"
+  })
+}
+
+test "a customer's limits affect no other plan, nor the warehouse's limits" with scenarios {
+  with_server(() => {
+    lee = person("lee")
+    _ = person("sue").put("/limits", limits_json(70, 20, 3))
+    changes = lee.get("/limits/history").body
+    plan = add_customer_plan(shifted_stack(-10), `{"min_support_percent":90,"max_overhang_mm":0}`)
+    refusal = lee.post("{plan}/seal", "")
+    expect named_in(refusal) == `a["overhang"] top["support"]`
+    expect refusal.json_at("limits") == limits_json(90, 0, 3)
+
+    sealed = lee.post("{add_plan(shifted_stack(-10))}/seal", "")
+    expect sealed.json_at("seal.limits") == limits_json(70, 20, 3)
+    expect lee.get("/limits").body == limits_json(70, 20, 3)
+    expect lee.get("/limits/history").body == changes
+  })
+}
+
+test "with empty customer limits, a plan is sealed under the warehouse's" with scenarios {
+  with_server(() => {
+    _ = person("sue").put("/limits", limits_json(70, 20))
+    sealed = person("lee").post("{add_customer_plan(overhanging_stack(), `{}`)}/seal", "")
+    expect sealed.json_at("seal.limits") == limits_json(70, 20)
+  })
+}
+
+test "a loader can't get past the warehouse's limits by giving laxer ones" with scenarios {
+  with_server(() => {
+    (lee, sue) = (person("lee"), person("sue"))
+    _ = sue.put("/limits", limits_json(81, 9))
+    plan = add_customer_plan(shifted_stack(-10), `{"min_support_percent":75,"max_overhang_mm":15}`)
+    refusal = lee.post("{plan}/seal", "")
+    expect named_in(refusal) == `a["overhang"] top["support"]`
+    for reply in [refusal, lee.get("{plan}/check")] {
+      expect reply.json_at("limits") == limits_json(81, 9)
+    }
+
+    // The same terms count once the warehouse's are the laxer.
+    _ = sue.put("/limits", limits_json(70, 20))
+    expect lee.post("{plan}/seal", "").json_at("seal.limits") == limits_json(75, 15)
+  })
+}
+
 // The access test and the request search find each route by themselves.
 fn set_up_warehouse(name: Str) -> Customer {
   (sue, lee) = (person("sue"), person("lee"))

@@ -107,7 +107,7 @@ data Report is Json {
   boxes: List<Finding>,
 }
 
-// Checks the plan against today's limits, and changes nothing.
+// Checks the plan against today's limits and its customer's, and changes nothing.
 fn check_plan(_: SignedIn<Text>, request: Request, id: Str) -> Report {
   database.read(request, state => report(state, id))
 }
@@ -117,18 +117,20 @@ fn report(state: State, id: Str) -> Report {
   claim if succeeds {
     plans.stack_of(state, id) is some(stack)
       and state.plans.row(id)?.revision == some(result.revision)
-      and result.limits == state.limits
-      and result.boxes == inspection.inspect(stack, state.limits)
+      and result.limits == state.limits.tightened_by(stack.customer_limits)
+      and result.boxes == inspection.inspect(stack, result.limits)
       and result.at_fault == inspection.at_fault(result.boxes)
       and result.passes == result.at_fault.is_empty()
   }
 
   plan = plans.find(state, id)
-  findings = inspection.inspect(plans.current_stack(state, id, plan), state.limits)
+  stack = plans.current_stack(state, id, plan)
+  limits = state.limits.tightened_by(stack.customer_limits)
+  findings = inspection.inspect(stack, limits)
   Report {
     revision: plan.revision,
     passes: inspection.passes(findings),
-    limits: state.limits,
+    limits,
     at_fault: inspection.at_fault(findings),
     boxes: findings,
   }
@@ -172,8 +174,8 @@ fn try_to_seal(edit state: State, tx: Tx, id: Str, seen: Seen) -> Response {
   }
 
   match plans.seal(edit state, tx, id, seen.revision) {
-    :sealed => http.json_of(200, view_of(state, id))
-    :refused(at_fault) => refuse(state.limits, at_fault)
+    :sealed(_) => http.json_of(200, view_of(state, id))
+    :refused(limits, at_fault) => refuse(limits, at_fault)
   }
 }
 

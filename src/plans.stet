@@ -3,6 +3,7 @@
 import error
 import server/saved_state { Tx }
 import ./inspection { Finding }
+import ./limits { Limits }
 import ./stack { Stack }
 import ./state { Action, Event, Plan, Reason, Seal, State }
 
@@ -34,7 +35,8 @@ pub fn revise(edit state: State, tx: Tx, id: Str, seen_revision: Int?, stack: St
   record(edit state, tx, id, revision, :revised)
 }
 
-pub type Verdict = sealed | refused(List<Finding>)
+// Either has the limits that the plan was judged by.
+pub type Verdict = sealed(Limits) | refused(limits: Limits, at_fault: List<Finding>)
 
 // Seals the plan if it passes. Otherwise it stays open, and the verdict has the boxes at fault.
 pub fn seal(edit state: State, tx: Tx, id: Str, seen_revision: Int?) -> Verdict {
@@ -45,36 +47,36 @@ pub fn seal(edit state: State, tx: Tx, id: Str, seen_revision: Int?) -> Verdict 
   // The verdict is the inspection's, so a plan that passes is never refused.
   claim if succeeds {
     stack_of(old state, id) is some(stack) and match result {
-      :sealed => inspection.passes(inspection.inspect(stack, state.limits))
-      :refused(at_fault) => not at_fault.is_empty()
-        and at_fault == inspection.at_fault(inspection.inspect(stack, state.limits))
+      :sealed(limits) => limits == state.limits.tightened_by(stack.customer_limits)
+        and inspection.passes(inspection.inspect(stack, limits))
+      :refused(limits, at_fault) => limits == state.limits.tightened_by(stack.customer_limits)
+        and not at_fault.is_empty()
+        and at_fault == inspection.at_fault(inspection.inspect(stack, limits))
     }
   }
 
   // Either way it's carried out, and recorded.
-  claim if succeeds { is_sealed(state, id) == (result is :sealed) }
+  claim if succeeds { is_sealed(state, id) == (result is :sealed(_)) }
   claim if succeeds {
     added_action(old state, state, id) == some(match result {
-      :sealed => Action.sealed(state.limits)
-      :refused(at_fault) => Action.refused(state.limits, at_fault)
+      :sealed(limits) => Action.sealed(limits)
+      :refused(limits, at_fault) => Action.refused(limits, at_fault)
     })
   }
 
   plan = find_to_change(state, id, seen_revision)
-  findings = inspection.inspect(current_stack(state, id, plan), state.limits)
+  stack = current_stack(state, id, plan)
+  limits = state.limits.tightened_by(stack.customer_limits)
+  findings = inspection.inspect(stack, limits)
   if not inspection.passes(findings) {
     at_fault = inspection.at_fault(findings)
-    record(edit state, tx, id, plan.revision, :refused(state.limits, at_fault))
-    return :refused(at_fault)
+    record(edit state, tx, id, plan.revision, :refused(limits, at_fault))
+    return :refused(limits, at_fault)
   }
 
-  state.plans.put(id, Plan {
-    ..plan,
-    seal: Seal { at: tx.now, by: tx.user_id, limits: state.limits },
-  })
-
-  record(edit state, tx, id, plan.revision, :sealed(state.limits))
-  :sealed
+  state.plans.put(id, Plan { ..plan, seal: Seal { at: tx.now, by: tx.user_id, limits } })
+  record(edit state, tx, id, plan.revision, :sealed(limits))
+  :sealed(limits)
 }
 
 pub fn reopen(edit state: State, tx: Tx, id: Str, seen_revision: Int?, reason: Reason) {

@@ -130,9 +130,9 @@ pub State is saved_state.Stored {
     seals_are_earned = plans.all_changes(before.plans, (id, _, changed) => {
       plan = changed else return true
       seal = plan.seal else return true
-      seal.limits == limits
-        and stacks.get((id, plan.revision)) is some(stack)
-        and inspection.passes(inspection.inspect(stack, limits))
+      stacks.get((id, plan.revision)) is some(stack)
+        and seal.limits == limits.tightened_by(stack.customer_limits)
+        and inspection.passes(inspection.inspect(stack, seal.limits))
     })
 
     kept_sealing = tx.keeps_rule(
@@ -191,8 +191,8 @@ spec fn are_refusals_earned(before: State, after: State) -> Bool {
     if before.history.row((id, number)) is none
         and after.history.row((id, number)) is some(event)
         and event.action is :refused(limits, at_fault) {
-      limits == after.limits
-        and after.stacks.row((id, event.revision)) is some(stack)
+      after.stacks.row((id, event.revision)) is some(stack)
+        and limits == after.limits.tightened_by(stack.customer_limits)
         and is_earned_refusal(at_fault, stack, limits)
     }
   }

@@ -1,6 +1,7 @@
 // These tests break each rule in `State.rules` on purpose. The routes never do, so nothing else
 // would notice if a rule were weakened or removed.
 import ./access { loader_role }
+import ./limits { CustomerLimits, Percent }
 import ./samples { box, sound_stack, stack_of, staggered_stack }
 
 // Returns the name of the rule that refuses this edit, or "" if none does.
@@ -115,6 +116,28 @@ test "a plan is sealed only if it passes under the limits in force" {
   expect broken_rule(sound, loader_role, state => seal_under(edit state, relaxed)) == rule
   expect broken_rule(staggered, supervisor_role, state => seal_under(edit state, strictest)) == rule
   expect broken_rule(staggered, supervisor_role, state => seal_under(edit state, relaxed)) == rule
+}
+
+test "a seal can't ignore a customer's stricter limit, or go by a laxer one" {
+  rule = "a plan is sealed only if it passes under the limits in force"
+
+  // The stack has 75% support.
+  cases: List<(Percent, Percent, Percent, Text)> = [
+    (50, 75, 75, ""),
+    (50, 75, 50, rule),
+    (50, 76, 50, rule),
+    (50, 76, 76, rule),
+    (75, 50, 75, ""),
+    (76, 50, 50, rule),
+    (76, 50, 76, rule),
+  ]
+  for (warehouse, customer, sealed_at, expected) in cases {
+    customer_limits = CustomerLimits { min_support_percent: customer }
+    var before = with_plan(Stack { ..staggered_stack(), customer_limits })
+    before.limits = Limits { ..relaxed, min_support_percent: warehouse }
+    limits = Limits { ..relaxed, min_support_percent: sealed_at }
+    expect broken_rule(before, loader_role, state => seal_under(edit state, limits)) == expected
+  }
 }
 
 test "a sealed plan doesn't change, even to a stack that passes" {
