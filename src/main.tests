@@ -687,27 +687,44 @@ test "both histories come oldest first, a page at a time, with the time of each 
 }
 
 type Person = lee | sue
-type Deed = revise(is_staggered: Bool) | seal | reopen | set_limits(is_lax: Bool) | cut_power
+type Terms = absent | lax | strict  // A customer's support limit of 75 is lax, and 76 is strict.
+
+type Deed =
+  | revise(is_staggered: Bool, terms: Terms)
+  | seal
+  | reopen
+  | set_limits(is_lax: Bool)
+  | cut_power
+
 type Steps = List<(Person, Deed)> where it.size <= 16
 
 test "a plan's life agrees with a plain model" (steps: Steps) with scenarios {
   with_server(() => {
     plan = add_plan(sound_stack())
     var is_sealed = false, staggered = false, lax = false, revision = 1, history = "lee created 1"
+    var is_customer_strict = false
     for (who, deed) in steps {
       client = person(who.name)
       match deed {
-        :revise(is_staggered) => {
+        :revise(is_staggered, terms) => {
           stack = if is_staggered { staggered_stack() } else { sound_stack() }
-          expect client.put(plan, json.encode(stack)).status() == if is_sealed { 409 } else { 200 }
+          body = match terms {
+            :absent => json.encode(stack)
+            :lax => with_terms(stack, `{"min_support_percent":75}`)
+            :strict => with_terms(stack, `{"min_support_percent":76}`)
+          }
+
+          expect client.put(plan, body).status() == if is_sealed { 409 } else { 200 }
           if not is_sealed {
             staggered = is_staggered
+            is_customer_strict = terms is :strict
             revision += 1
             history += ", {who.name} revised {revision}"
           }
         }
         :seal => {
-          expected = if is_sealed { 409 } else if staggered and not lax { 422 } else { 200 }
+          is_unsafe = staggered and (not lax or is_customer_strict)
+          expected = if is_sealed { 409 } else if is_unsafe { 422 } else { 200 }
           expect client.post("{plan}/seal", "").status() == expected
           if expected == 422 { history += ", {who.name} refused {revision}" }
           if expected == 200 {
@@ -895,6 +912,28 @@ test "a loader can't get past the warehouse's limits by giving laxer ones" with 
   })
 }
 
+test "a seal that races with stricter customer limits goes by the revision that it finds"
+    with scenarios {
+  with_server(() => {
+    _ = person("sue").put("/limits", limits_json(70, 20))
+    (plan, other) = (add_plan(overhanging_stack()), add_plan(overhanging_stack()))
+    strict = with_terms(overhanging_stack(), `{"max_overhang_mm":9}`)
+    replies = simulate(only: [], () => tasks.map_index(3, i => match i {
+      0 => person("lee").post("{plan}/seal", "")
+      1 => person("liz").put(plan, strict)
+      else => person("sue").post("{other}/seal", "")
+    }))
+
+    if replies[1].status() == 200 {
+      expect replies[0].status() == 422 and replies[0].json_at("limits") == limits_json(70, 9)
+    } else {
+      expect replies[1].status() == 409 and replies[0].json_at("seal.limits") == limits_json(70, 20)
+    }
+
+    expect replies[2].json_at("seal.limits") == limits_json(70, 20)
+  })
+}
+
 // The access test and the request search find each route by themselves.
 fn set_up_warehouse(name: Str) -> Customer {
   (sue, lee) = (person("sue"), person("lee"))
@@ -903,6 +942,7 @@ fn set_up_warehouse(name: Str) -> Customer {
   _ = sue.post("{sealed}/reopen", torn)
   _ = lee.post("{sealed}/seal", "")
   _ = lee.put(add_plan(sound_stack()), json.encode(staggered_stack()))
+  _ = add_customer_plan(staggered_stack(), `{"min_support_percent":90,"max_overhang_mm":5}`)
   _ = sue.put("/limits", limits_json(70, 25))
   Customer { people: [sue, lee], refused: [(lee, "PUT /limits"), (lee, "POST /plans/:id/reopen")] }
 }

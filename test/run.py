@@ -194,6 +194,16 @@ with server("widest"):
     assert [it["load_g"] for it in boxes[:12]] == [823_333_334] * 12
     call_in_time("POST", plan + "/seal", 200)
 
+    # The same two plans, where it's their customer who sets those limits.
+    call("PUT", "/limits", 200, {**widest, "min_support_percent": 1, "max_overhang_mm": 10_000}, SUPERVISOR)
+    terms = {"customer_limits": {"min_support_percent": 100, "max_overhang_mm": 0}}
+    plan = "/plans/" + call("POST", "/plans", 201, {**terraces, **terms})["id"]
+    assert call_in_time("GET", plan + "/check", 200)["limits"] == widest
+    assert call_in_time("POST", plan + "/seal", 422)["limits"] == widest
+    call("PUT", plan, 200, {**pads, **terms})
+    assert call_in_time("POST", plan + "/seal", 200)["seal"]["limits"] == widest
+    assert call("GET", plan, 200)["stack"] == {**pads, **terms}
+
 # The last build without a tolerance wrote this data, which is here without its reserved space. It was
 # given the limits 70 and 20, sealed one plan, and refused one with a box 3 mm above another.
 with tarfile.open(pathlib.Path(__file__).parent / "data/before_tolerance.tar.gz") as archive:
@@ -244,3 +254,14 @@ def check_old_replies():
 
 with server("plain/data"):
     check_old_replies()
+
+# A plan from then can be given customer limits, and its earlier revision still has none.
+with server("plain/data"):
+    check_old_replies()
+    plan = "/plans/" + call("GET", "/plans?status=open", 200)["items"][0]["id"]
+    first = call("GET", plan + "/revisions/1", 200)
+    second = {**first, "customer_limits": {"max_overhang_mm": 5}}
+    call("PUT", plan, 200, second)
+
+with server("plain/data"):
+    assert [call("GET", f"{plan}/revisions/{n}", 200) for n in [1, 2]] == [first, second]
