@@ -1,4 +1,5 @@
-// What must hold of the tolerance, said of whole pallets and without regard to how they're checked.
+// What must hold of the tolerance and of customer limits, said of whole pallets and without regard
+// to how they're checked.
 part of inspection
 
 // On a pallet that passes, a box is held up by just the area through which it passes weight down.
@@ -120,5 +121,34 @@ pub proof fn no_tolerance_is_exact(stack: Stack, at: Int, lower_at: Int, x: Int,
 
   if 0 <= lower_at < at < boxes.size {
     geometry.touching_bounds(boxes[at], boxes[lower_at], boxes[..at], 0)
+  }
+}
+
+// On a pallet that passes as a seal requires, no box breaks a limit that its customer gave.
+pub proof fn customer_limits_are_met(stack: Stack, warehouse: Limits) {
+  spec boxes = geometry.place(stack)
+  claim if passes(inspect(stack, warehouse.tightened_by(stack.customer_limits))) {
+    every at, placed in boxes {
+      if stack.customer_limits?.min_support_percent is some(percent) {
+        100 * geometry.held_up(boxes, at, stack.pallet, warehouse.height_tolerance_mm)
+          >= percent * placed.box.length_mm * placed.box.width_mm
+      }
+    }
+  }
+
+  claim if passes(inspect(stack, warehouse.tightened_by(stack.customer_limits))) {
+    every placed in boxes {
+      if stack.customer_limits?.max_overhang_mm is some(mm) {
+        geometry.is_within(placed.box, stack.pallet, mm)
+      }
+    }
+  }
+}
+
+// Whatever a loader enters as the customer's limits, a pallet that the warehouse's refuse is
+// refused.
+pub proof fn warehouse_limits_are_met(stack: Stack, warehouse: Limits, customer: CustomerLimits?) {
+  claim if passes(inspect(stack, warehouse.tightened_by(customer))) {
+    passes(inspect(stack, warehouse))
   }
 }

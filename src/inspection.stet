@@ -4,7 +4,7 @@ part guarantees
 import json { Json }
 import ./crush
 import ./geometry { Area, Placed, Resting }
-import ./limits { Limits, Tolerance }
+import ./limits { CustomerLimits, Limits, Tolerance }
 import ./stack { Carton, Label, Pallet, Stack, max_boxes }
 
 pub type Fault = overlap | support | overhang | crush
