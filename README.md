@@ -10,6 +10,9 @@ Real cartons differ a little in height, so supervisors can set a **height tolera
 then also rests on those that are no more than that below its base. They support it and share its weight,
 so a short, weak box may be crushed where it used to carry nothing. The tolerance starts at 0.
 
+A plan can carry its **customer's limits** for support and overhang. It's then judged by the stricter of
+each and the warehouse's. A customer's limit never loosens the warehouse's, since any loader can enter one.
+
 ## Running it
     stet build
     export LOADER_TOKENS=lee:[REDACTED]
@@ -20,8 +23,8 @@ Each variable is a comma-separated list of `name:token` pairs. Use random tokens
 and restart to change them. It listens on `HOST` and `PORT` (127.0.0.1:8080), and keeps its data in the
 folder `DATA` (data/). If it's called by a host name, list that in `HOSTS`.
 
-The data only grows, since every revision and every refusal is kept for good. Data from before
-the tolerance opens as it is, but take a backup first, since the older build may not open it afterward.
+The data only grows, since every revision and every refusal is kept for good. Data from an older
+build opens as it is, but take a backup first, since that build may not open it afterward.
 
 ## Trying it
 Here a box of 12 kg sits on one that can bear 10 kg:
@@ -60,17 +63,21 @@ With lighter tins it's sealed, and stays so until Sue reopens it:
 | `PUT /plans/:id` | Replaces an open plan's stack, as its next revision |
 | `GET /plans` | Lists plans, newest first. Add `?status=open` or `?status=sealed` for just those |
 | `GET /plans/:id` | Shows a plan, with its seal and its stack |
-| `GET /plans/:id/check` | Shows every box's figures and faults under today's limits, and changes nothing |
+| `GET /plans/:id/check` | Shows every box's figures and faults under today's limits and its customer's, and changes nothing |
 | `POST /plans/:id/seal` | Checks the plan and seals it, or answers 422 with the boxes at fault |
 | `POST /plans/:id/reopen` | Reopens a sealed plan, given a `reason`. Supervisors only |
 | `GET /plans/:id/history` | Lists who `created`, `revised`, was `refused`, `sealed` and `reopened`, and when |
 | `GET /plans/:id/revisions/:n` | Shows the stack as it was in that revision |
-| `GET /limits`, `GET /limits/history` | Show the limits, and who has set them |
-| `PUT /limits` | Sets the limits. `height_tolerance_mm` may be left out, to keep it. Supervisors only |
+| `GET /limits`, `GET /limits/history` | Show the warehouse's limits, and who has set them |
+| `PUT /limits` | Sets the warehouse's limits. `height_tolerance_mm` may be left out, to keep it. Supervisors only |
 | `GET /healthz` | Answers while the server is up, and needs no token |
 
 - Lengths are whole millimetres and weights whole grams. Layers go from the bottom up. `x_mm` and `y_mm`
   place a box's corner from the pallet's, along its length and width, and may be negative.
+- A stack may have `customer_limits` beside its `reference`, such as `{"max_overhang_mm": 5}`. It takes
+  `min_support_percent` (1 to 100), `max_overhang_mm` (0 to 10,000), both or neither, and is shown with its
+  revision as it was given. A revision that leaves it out has none, so send it again with each `PUT`.
+- The `limits` of a check, a refusal and a seal are the three figures that the plan was judged by.
 - A box's `faults` are any of `support`, `overhang`, `crush` and `overlap`, which means that it takes up
   the same space as another in its layer, or lies on or under one, with a gap of no more than the
   tolerance. `overlaps` then names one such box.
@@ -112,17 +119,22 @@ With lighter tins it's sealed, and stays so until Sue reopens it:
   layer between them.
 - At a tolerance of 0, a box touches just the boxes of earlier layers that are level with its base, and
   all of each that's under it, as it did before there was a tolerance.
+- A plan's limits are the warehouse's, with each that its customer gives in its place if that's stricter.
+  The tolerance is always the warehouse's, and with no customer limits so are all three.
+- In a stack that passes under its plan's limits, no box breaks a limit that the customer gave, and the
+  stack passes under the warehouse's limits too.
 
 Where boxes overlap, the "true" load is what dividing by the whole contact with each of them gives.
 
 **Proved of every route,** including any that's added later:
-- A plan is sealed only if its stack passes under the limits in force.
-- A sealed plan doesn't change until it's reopened. Only a supervisor reopens one or sets the limits.
+- A plan is sealed only if its stack passes under its limits, and the seal records those. They come from
+  the warehouse's at that moment and its own revision's customer limits, so no other plan affects them.
+- A sealed plan doesn't change until it's reopened. Only a supervisor reopens one or sets the warehouse's limits.
 - Each change to a plan or the limits is recorded. No record or revision is ever changed or removed.
 - Each record has who acted and when, and an event's action and revision are what really happened to
   the plan. A seal has the same person, time and limits as its event.
-- A refusal is recorded only for a stack that fails under the limits in force. It has every box at fault
-  and no other, with the check's figures.
+- A refusal is recorded only for a stack that fails under its plan's limits. It has those limits, and every
+  box at fault and no other, with the check's figures.
 
 All but the last are also checked before each change is saved. They're about changes, so they say
 nothing of records that were saved before a rule was added.
@@ -133,7 +145,7 @@ nothing of records that were saved before a rule was added.
   reason. Nothing but a stale `?revision=` turns any of them away, and that always does. So a reopening
   that names a revision never opens a different one.
 - The JSON of a refusal has just the limits and the boxes that were recorded, and its status becomes 422.
-- A check shows the revision, the figures and the verdict that a seal would go by.
+- A check shows the revision, the limits, the figures and the verdict that a seal would go by.
 - Each entry of a plan's history shows one of that plan's events, with a refusal's boxes and figures.
 - A caller has the name and role of the list that their token was found in.
 
@@ -147,7 +159,9 @@ as when damaged data lacks a plan's stack.
 - That a history's pages are in order and leave nothing out, the JSON of any reply but a refusal, and what
   the other replies show.
 - That nothing acknowledged is lost in a race, a crash or a disk fault, and a repeat is done only once.
-- That a request which leaves out the tolerance keeps it, and that data from before the tolerance opens.
+- That a request which leaves out the tolerance keeps it, and that older builds' data opens and reads the same.
+- That bad customer limits get a 400, that good ones are shown as they were given, and that a stack without
+  any shows no such field.
 - That the largest and heaviest plans fit the server's limits. At a tolerance of 0, one with no overlap is
   checked in about 20 ms, and the slowest that we could make with overlaps in about 100 ms. At 50 mm those
   times are about 250 ms and 1.5 s. Other writes wait while a seal is checked.

@@ -19,6 +19,10 @@
 //   `inspection.no_contact_is_missed`.
 // - A pallet passes with a box held up where it passes no weight, across too wide a gap, or through
 //   another box. Or a tolerance of 0 changes what touches what. See guarantees.stet.
+// - A pallet passes though it breaks its customer's limits, or a customer's limits loosen the
+//   warehouse's. See `inspection.customer_limits_are_met` and `warehouse_limits_are_met`.
+// - A plan is judged by another plan's customer limits. See the claims on `Limits.tightened_by`,
+//   `plans.seal` and `plan_routes.report`.
 // - A plan that passes is refused, or a refusal goes unrecorded. See the claims on `plans.seal`.
 // - A reopening that names a revision opens another. See the claims on `plans.reopen`.
 // - A seal's reply differs from what was recorded. See `plan_routes.try_to_seal`.
@@ -26,7 +30,7 @@
 // - A plan that fails its check is sealed, or a sealed plan changes. `State.rules` rules out these
 //   and those below, whichever route tries.
 // - A recorded refusal leaves out a box at fault, or names another.
-// - A loader reopens a plan or sets the limits.
+// - A loader reopens a plan or sets the warehouse's limits.
 // - A change goes unrecorded, or the record is false or rewritten.
 
 import cores
