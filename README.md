@@ -97,71 +97,71 @@ With lighter tins it's sealed, and stays so until Sue reopens it:
 
 ## What's proved, and what's tested
 **Proved of the check,** for every stack that can be stored, at every tolerance:
-- It always finishes, and no load or other figure overflows.
+- It always finishes, and no figure overflows.
 - Every box is checked, at the height where it would come to rest on the earlier layers.
-- A box gets a `support`, `overhang` or `overlap` fault just when it breaks that rule, and a stack passes
-  just when no box has a fault.
-- A box that can bear its true load never gets a `crush` fault, and one that's over by a milligram or
-  more always does. `load_g` is the true load rounded up, with the same allowance.
-- A box's `layer`, `bottom_mm`, `support_percent`, `gap_mm` and `overhang_mm` are its true ones, and
-  `overlaps` is the first box of its layer that it really overlaps. A figure is past its limit just when
-  the box has that fault.
-- The area of contact between two boxes is the number of square millimetres at which they touch. No weight
-  is passed across a gap that's wider than the tolerance, and `gap_mm` is never more than it.
-- Above the first layer, support is the share of the base that touches at least one box of an earlier
-  layer, with each square millimetre counted once, even where boxes overlap. It's never over 100%.
-- The load that's worked out for a box is what the boxes on it pass down. Each divides its weight and
-  its load by contact area, to within a picogram a share, and exactly the stack's weight reaches the bottom.
-- In a stack that passes, under any limits, every box rests on the deck or on another box, no two take up
-  the same space, and a box that lies on another always passes weight to it.
-- In a stack that passes, a box above the first layer is held up by just the area through which it passes
-  weight down. It touches another just where it's above that box, within the tolerance, with no box of any
-  layer between them.
-- At a tolerance of 0, a box touches just the boxes of earlier layers that are level with its base, and
-  all of each that's under it, as it did before there was a tolerance.
-- A plan's limits are the warehouse's, with each that its customer gives in its place if that's stricter.
-  The tolerance is always the warehouse's, and with no customer limits so are all three.
-- In a stack that passes under its plan's limits, no box breaks a limit that the customer gave, and the
-  stack passes under the warehouse's limits too.
+- A box gets a `support`, `overhang` or `overlap` fault if it breaks that rule, and never otherwise.
+- A box that can bear its true load never gets a `crush` fault. One that's over by a milligram or more
+  always does.
+- A stack passes if no box has a fault, and never otherwise.
+- Each box's figures are right, as "The API" defines them, and `overlaps` names the first box of its layer
+  that it overlaps. The figures agree with the faults, so a fault is never shown beside a figure that's
+  within its limit, or the other way round.
+- Support counts each square millimetre of a base once, even where boxes overlap. It's never over 100%.
+- Each box divides its weight and its load among the boxes that it touches, by contact area, to within a
+  picogram a share. None is lost or counted twice. Where those boxes overlap, each one's whole contact counts.
+- No weight is passed across a gap that's wider than the tolerance. At a tolerance of 0, a box touches only
+  the boxes of earlier layers that are level with its base, and touches them wherever they're under it.
+- A plan's support and overhang limits are each the stricter of its customer's and the warehouse's. Where
+  the customer gives none, it's the warehouse's. The tolerance is always the warehouse's.
 
-Where boxes overlap, the "true" load is what dividing by the whole contact with each of them gives.
+**Proved of a stack that passes:**
+- Every box rests on the deck or on another box, and no two take up the same space.
+- A box touches every box that's directly under it within the tolerance, and none through another box.
+- Above the first layer, the area that supports a box is the area through which it passes weight down.
+- It meets the warehouse's limits, and any customer limits in that revision. Those of an earlier revision
+  don't count, so a loader can drop them by revising the plan.
 
-**Proved of every route,** including any that's added later:
+**Proved of the stored data,** whichever route changes it, including any that's added later:
 - A plan is sealed only if its stack passes under its limits, and the seal records those. They come from
-  the warehouse's at that moment and its own revision's customer limits, so no other plan affects them.
-- A sealed plan doesn't change until it's reopened. Only a supervisor reopens one or sets the warehouse's limits.
-- Each change to a plan or the limits is recorded. No record or revision is ever changed or removed.
-- Each record has who acted and when, and an event's action and revision are what really happened to
-  the plan. A seal has the same person, time and limits as its event.
+  the warehouse's limits at that moment and from the plan's own revision, so no other plan affects them.
+- A sealed plan doesn't change until it's reopened.
+- Only a caller with a supervisor's rights reopens a plan or sets the warehouse's limits. That a loader's
+  token doesn't give those rights is only tested.
+- Each change to a plan or the limits is recorded, with who made it, when, and what really happened.
+  A seal has the same person, time and limits as its entry in the history.
+- No record or revision is ever changed or removed.
 - A refusal is recorded only for a stack that fails under its plan's limits. It has those limits, and every
   box at fault and no other, with the check's figures.
 
 All but the last are also checked before each change is saved. They're about changes, so they say
 nothing of records that were saved before a rule was added.
 
-**Proved of what today's routes do with the data:**
-- A request to seal an open plan seals it if it passes, and otherwise records a refusal. One to revise an
-  open plan saves the stack that it's given, and one to reopen a sealed plan opens it and records the
-  reason. Nothing but a stale `?revision=` turns any of them away, and that always does. So a reopening
+**Proved of each action,** once its request has been read and let in:
+- Sealing an open plan seals it if it passes, and otherwise records a refusal. The reply to a refusal
+  is a 422, with the limits and the boxes that were recorded.
+- Revising an open plan saves the new stack. Reopening a sealed plan opens it and records the reason.
+- Each of those three is turned away if it names a revision that isn't the current one. So a reopening
   that names a revision never opens a different one.
-- The JSON of a refusal has just the limits and the boxes that were recorded, and its status becomes 422.
-- A check shows the revision, the limits, the figures and the verdict that a seal would go by.
-- Each entry of a plan's history shows one of that plan's events, with a refusal's boxes and figures.
-- A caller has the name and role of the list that their token was found in.
+- A check goes by the same revision and limits as a seal would, and has the same figures and verdict.
+- Each entry of a plan's history is one of that plan's own records, with a refusal's boxes and figures.
+- A signed-in caller's name and role come from the same list of tokens.
 
 **Where the proofs stop.** They trust the library's store, sign-in and HTTP. Only the check is proved
-never to fail. Any request can still be stopped by a full disk, a limit on time or memory, or a panic,
-as when damaged data lacks a plan's stack.
+never to fail. Any request can still be stopped by a busy server, a full disk, a limit on time or memory,
+or damaged data. And a seal is only as good as the sizes, weights and ratings that the loader entered.
 
 **Only tested:**
-- That each route is wired to the right code, and passes it what the request said.
-- That a stack with a repeated id is refused, and that tokens are read from the right settings and let in.
-- That a history's pages are in order and leave nothing out, the JSON of any reply but a refusal, and what
-  the other replies show.
+- That each route runs the right action on what the request said. So it's only tested that the boxes, the
+  customer limits and the warehouse's limits that are stored are the ones that were sent, and that
+  `?revision=` is heeded in a `PUT` or a seal.
+- That bad customer limits and repeated ids get a 400, and that a request which leaves out the tolerance
+  keeps it.
+- That tokens are read from the right settings, and that a good one is let in.
+- What the replies show, beyond what's listed above, and the JSON of any reply but a refusal. That includes
+  how customer limits are shown, and that a history's pages are in order and leave nothing out.
 - That nothing acknowledged is lost in a race, a crash or a disk fault, and a repeat is done only once.
-- That a request which leaves out the tolerance keeps it, and that older builds' data opens and reads the same.
-- That bad customer limits get a 400, that good ones are shown as they were given, and that a stack without
-  any shows no such field.
+- That older builds' data opens and reads the same.
 - That the largest and heaviest plans fit the server's limits. At a tolerance of 0, one with no overlap is
-  checked in about 20 ms, and the slowest that we could make with overlaps in about 100 ms. At 50 mm those
-  times are about 250 ms and 1.5 s. Other writes wait while a seal is checked.
+  checked in about 20 ms, and the slowest that's tested with overlaps in about 100 ms. At 50 mm those times
+  are about 250 ms and 1.5 s, though a review made a plan that took over 5 s on a slower machine. Other
+  writes wait while a seal is checked.
