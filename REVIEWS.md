@@ -41,3 +41,49 @@ length, width) on a 1200 by 800 pallet, and the limits are 70%, 20 mm and 0 mm u
    weren't held up, and at 3 mm the plan takes 0.3 s. Does that matter among trusted staff?
 
 A customer's laxer limit has no effect, as NOTES.md's open question says. That errs on the safe side.
+
+## 2027-01-06, second review, at 48973a1: no bug found
+This one looked where the first didn't. Tried on the built server:
+- Upgrades. The first build (41900ae) wrote 1,500 plans, and 158e4cb, 9cb655f and today's each opened the
+  data and added more. Every record and repeated reply read the same, but for the new fields that show 0.
+  Today's build was also killed at eight moments of its first start, and lost nothing. Once a plan has
+  customer limits, an older build refuses to start, and so doesn't drop them.
+- 200,000 plans, a history of 100,000 entries and 10,000 changes of the limits. Writes stayed quick, and a
+  restart took 0.6 s. Pages left nothing out, even while plans were being added, sealed and reopened.
+- Disk writes that fail and then work again, and memory limits of 128 to 512 MB. Requests got 503 or 507,
+  and the history had just the refusals that were acknowledged.
+- A hang-up, new limits and a stop during slow seals, and 24 slow checks at once. Each retry was recorded once.
+- One `Idempotency-Key` from two loaders, on two plans, from twelve callers at once, on a refusal of 900 KB,
+  and from a supervisor who has since become a loader. Odd lists of tokens, odd numbers and headers, an
+  upload that's cut short, 2 MB of junk, and one list's cursor given to another.
+- 600 ordinary pallets, each also turned, mirrored and listed in another order, with the same figures every
+  time. README.md's example works as it's written.
+
+Not tried: setting the clock back, and a build from `stet release`.
+
+### For the owner to decide
+The six above are still open. These don't break the spec either. All were seen, worst first, and boxes and
+limits are given as above.
+
+7. **A reused key answers "sealed" for a plan that's open and unsafe.** Seal a plan with
+   `Idempotency-Key: order-17`, reopen it, and revise it to have a box at (-100, 0, 400, 400). The same seal
+   request then gets its first reply again: 200, `sealed`, revision 1. Only that number and an
+   `x-already-done` header give it away, so a client that makes its key from the order would ship the pallet.
+   Likewise a mended plan gets its old 422, which has neither the header nor a revision. With `?revision=2`
+   the seal gets 409 instead. Should README.md ask for a new key for each seal, or a seal need `?revision=`?
+8. **A loader can seal a second plan for an order that's sealed.** "order 17" is sealed with a customer's
+   `max_overhang_mm` of 5. Another loader posts a new plan with that reference, no customer limits and a box
+   at (-10, 0, 400, 400), and seals it. Both are listed as sealed, and no supervisor was involved. NOTES.md
+   allows it, and the list can't be searched by reference. Does a reference name one pallet?
+9. **A box on a thin edge shows full support.** The limits are 100%, 0 mm and 50 mm. A box at (0, 0, 10, 400)
+   is 250 high, and one at (10, 0, 390, 400) is 200 high. A third on (0, 0, 400, 400) really rests on 2.5% of
+   its base, but shows 100% with `gap_mm` 50, and is sealed. So a customer's support limit means less as the
+   warehouse's tolerance grows. Should some of the support have to be true contact?
+10. **Pallets that were sealed under mistaken limits are hard to find.** With the overhang limit mistyped as
+    200, a box at (-100, 0, 400, 400) is sealed. Once that's put back to 20, its check fails but it stays
+    sealed, as NOTES.md says, and nothing flags it. Should the list show the seals that would fail today?
+11. **One supervisor can undo another's limit without knowing.** Sue raises support from 70 to 90. Sam, who
+    read the limits earlier, changes the overhang to 10 and has to send support too, so it goes back to 70.
+    Only the history shows it. Should `PUT /limits` be able to name the limits that it saw?
+12. **A guessable token is accepted.** With `SUPERVISOR_TOKENS=sue:1` the server only logs a warning, and
+    `Bearer 1` sets the limits. 5,000 wrong tokens in a row each got a plain 401. Should it refuse to start?
