@@ -934,6 +934,95 @@ test "a seal that races with stricter customer limits goes by the revision that 
   })
 }
 
+// Box a is 400 mm square, and starts at `x`.
+fn one_box_at(x: Int) -> Stack { stack_of([[plain_carton("a", (x, 0, 400, 400))]]) }
+
+// A server whose limits are 70%, 20 mm and 0 mm.
+fn with_usual_limits(scene: fn()) {
+  with_server(() => {
+    _ = person("sue").put("/limits", limits_json(70, 20))
+    scene()
+  })
+}
+
+fn with_key(name: Str, key: Str) -> TestClient { person(name).with_header("idempotency-key", key) }
+
+fn is_conflict(reply: Reply, code: Str) -> Bool {
+  reply.status() == 409 and reply.text_at("error") == code
+}
+
+fn asks_for_new_key(reply: Reply) -> Bool {
+  is_conflict(reply, "key_reused") and reply.text_at("message").contains("new key")
+}
+
+fn is_same(reply: Reply, first: Reply) -> Bool {
+  reply.status() == first.status() and reply.body == first.body
+}
+
+test "a repeated seal doesn't say that a reopened plan is sealed" with scenarios {
+  query = each("", "?revision=1")
+  with_usual_limits(() => {
+    plan = add_plan(one_box_at(0))
+    (k1, path) = (with_key("lee", "k1"), "{plan}/seal{query}")
+    first = k1.post(path, "")
+    expect first.status() == 200 and is_same(k1.post(path, ""), first)
+
+    _ = person("sue").post("{plan}/reopen", torn)
+    expect asks_for_new_key(k1.post(path, ""))
+    _ = person("lee").put(plan, json.encode(one_box_at(-100)))
+    expect asks_for_new_key(k1.post(path, ""))
+    power_loss()
+    start([])
+    expect asks_for_new_key(k1.post(path, ""))
+
+    saved = person("lee").get(plan)
+    expect saved.text_at("status") == "open" and saved.int_at("revision") == 2
+    expect history_of(plan) == "lee created 1, lee sealed 1, sue reopened 1, lee revised 2"
+
+    refusal = with_key("lee", "new").post("{plan}/seal", "")
+    expect named_in(refusal) == `a["overhang"]` and refusal.int_at("revision") == 2
+    expect refusal.int_at("at_fault.0.overhang_mm") == 100
+    expect refusal.int_at("at_fault.0.support_percent") == 75
+  })
+}
+
+test "a refusal isn't repeated once the plan or its limits have changed" with scenarios {
+  with_usual_limits(() => {
+    (sue, plan) = (person("sue"), add_plan(one_box_at(-100)))
+    (k2, k3, k4) = (with_key("lee", "k2"), with_key("lee", "k3"), with_key("lee", "k4"))
+    path = "{plan}/seal"
+    first = k2.post(path, "")
+    expect first.status() == 422 and is_same(k2.post(path, ""), first)
+    expect history_of(plan) == "lee created 1, lee refused 1"
+
+    _ = person("lee").put(plan, json.encode(one_box_at(-30)))
+    expect asks_for_new_key(k2.post(path, ""))
+    second = k3.post(path, "")
+    expect second.status() == 422
+    expect first.int_at("revision") == 1 and second.int_at("revision") == 2
+
+    _ = sue.put("/limits", limits_json(70, 30))
+    expect asks_for_new_key(k3.post(path, ""))
+    sealed = k4.post(path, "")
+    _ = sue.put("/limits", limits_json(70, 20))
+    expect sealed.status() == 200 and is_same(k4.post(path, ""), sealed)
+  })
+}
+
+test "a repeated reopening doesn't say that a resealed plan is open" with scenarios {
+  with_usual_limits(() => {
+    (lee, k5, plan) = (person("lee"), with_key("sue", "k5"), add_plan(one_box_at(0)))
+    _ = lee.post("{plan}/seal", "")
+    first = k5.post("{plan}/reopen", torn)
+    expect first.status() == 200 and is_same(k5.post("{plan}/reopen", torn), first)
+
+    _ = lee.post("{plan}/seal", "")
+    expect asks_for_new_key(k5.post("{plan}/reopen", torn))
+    expect lee.get(plan).text_at("status") == "sealed"
+    expect history_of(plan) == "lee created 1, lee sealed 1, sue reopened 1, lee sealed 1"
+  })
+}
+
 // The access test and the request search find each route by themselves.
 fn set_up_warehouse(name: Str) -> Customer {
   (sue, lee) = (person("sue"), person("lee"))
