@@ -4,7 +4,7 @@ import tasks
 import time
 import server/access_test { Customer }
 import server/request_search
-import server/scenarios { Reply, TestClient, anonymous, as_user, power_loss, start, wait }
+import server/scenarios { Call, Reply, TestClient, anonymous, as_user, power_loss, start, wait }
 import ./samples {
   box, interlocked_stack, plain_carton, sound_stack, stack_of, staggered_stack, uneven_stack,
 }
@@ -1020,6 +1020,55 @@ test "a repeated reopening doesn't say that a resealed plan is open" with scenar
     expect asks_for_new_key(k5.post("{plan}/reopen", torn))
     expect lee.get(plan).text_at("status") == "sealed"
     expect history_of(plan) == "lee created 1, lee sealed 1, sue reopened 1, lee sealed 1"
+  })
+}
+
+// What can come between a request and its repeat.
+type Interlude = seal | reopen | revise(is_sound: Bool) | allow(is_lax: Bool) | cut_power
+type Interludes = List<Interlude> where it.size <= 8
+
+// A seal or a reopening that was carried out, with the plan and its limits as they were just after.
+data Answered { call: Call, reply: Reply, plan: Text, limits: Text }
+
+test "whatever has happened since, a repeat gets its first reply just while that's true" (
+  has_terms: Bool,
+  steps: Interludes,
+) with scenarios {
+  with_usual_limits(() => {
+    // Under the customer's 5 mm, a change to the warehouse's overhang limit makes no difference.
+    terms = if has_terms { `{"max_overhang_mm":5}` } else { `{}` }
+    (sue, plan) = (person("sue"), add_customer_plan(one_box_at(-30), terms))
+    var answered = List<Answered>()
+    for i, step in [Interlude.seal] + steps {
+      var call: Call? = none
+      match step {
+        :seal => call = with_key("lee", "k{i}").new_request("POST", "{plan}/seal", "")
+        :reopen => call = with_key("sue", "k{i}").new_request("POST", "{plan}/reopen", torn)
+        :revise(is_sound) =>
+          _ = sue.put(plan, with_terms(one_box_at(if is_sound { 0 } else { -30 }), terms))
+        :allow(is_lax) => _ = sue.put("/limits", limits_json(70, if is_lax { 30 } else { 20 }))
+        :cut_power => {
+          power_loss()
+          start([])
+        }
+      }
+
+      first = call.map(it => it.send())
+      (shown, history) = (sue.get(plan).body, history_of(plan))
+      limits = sue.get("{plan}/check").json_at("limits")
+      if call is some(sent) and first is some(reply) and reply.status() != 409 {
+        answered.push(Answered { call: sent, reply, plan: shown, limits })
+      }
+
+      for earlier in answered {
+        is_true =
+          earlier.plan == shown and (earlier.reply.status() == 200 or earlier.limits == limits)
+        again = earlier.call.send()
+        expect if is_true { is_same(again, earlier.reply) } else { asks_for_new_key(again) }
+      }
+
+      expect sue.get(plan).body == shown and history_of(plan) == history
+    }
   })
 }
 
