@@ -26,6 +26,8 @@ customers should get laxer terms, who approves them?
 9. A pallet that breaks one of its customer's limits is never sealed.
 10. A plan's customer limits affect no other plan, and a plan without any is answered just as it was
     before there were customer limits.
+11. A seal or a reopening, repeated or not, never reports a status or a refusal that's no longer true of
+    the plan.
 
 ## Other rules
 - There's one warehouse. Everyone who's signed in sees every plan, and may revise or seal any open one.

@@ -43,7 +43,7 @@ Here a box of 12 kg sits on one that can bear 10 kg:
 
 So the seal is refused, with 422:
 
-    {"error": "unsafe_stack", "message": "the plan has 1 box at fault",
+    {"error": "unsafe_stack", "message": "the plan has 1 box at fault", "revision": 1,
      "limits": {"min_support_percent": 70, "max_overhang_mm": 20, "height_tolerance_mm": 0},
      "at_fault": [{"id": "eggs", "layer": 1, "faults": ["crush"], "bottom_mm": 0,
                    "support_percent": 100, "gap_mm": 0, "overhang_mm": 0, "load_g": 12000,
@@ -93,7 +93,10 @@ With lighter tins it's sealed, and stays so until Sue reopens it:
 - An error is `{"error": CODE, "message": …}`. A 409's code is usually `sealed`, `not_sealed` or
   `stale_revision`, and a 400 names the bad `field`.
 - A list is `{"items": […], "next": …}`. Pass `next` as `?from=` until it's null. `?limit=` is up to 200.
-- A write that's repeated within a day with the same `Idempotency-Key` header is done only once.
+- A write that's repeated within a day with the same `Idempotency-Key` header is done only once, and gets
+  its first reply. But a seal or a reopening gets that only while the plan has the revision, status and seal
+  that it had then, and for a 422, is judged by the same limits. Otherwise it gets 409 `key_reused`, and has
+  to be sent under a new key.
 
 ## What's proved, and what's tested
 **Proved of the check,** for every stack that can be stored, at every tolerance:

@@ -1023,6 +1023,35 @@ test "a repeated reopening doesn't say that a resealed plan is open" with scenar
   })
 }
 
+test "twins that are sent at once get the same reply, and are recorded once" with scenarios {
+  (x, status, action) = each((0, 200, "sealed"), (-100, 422, "refused"))
+  with_usual_limits(() => {
+    plan = add_plan(one_box_at(x))
+    replies = simulate(only: [], () => tasks.map_index(3, _ => seal_once(plan)))
+    expect replies[0].status() == status and replies.all(reply => is_same(reply, replies[0]))
+    expect history_of(plan) == "lee created 1, lee {action} 1"
+  })
+}
+
+test "other repeated writes get their first reply, whatever has changed since" with scenarios {
+  with_server(() => {
+    (sue, plan) = (person("sue"), add_plan(sound_stack()))
+    calls = [
+      with_key("sue", "plan").new_request("PUT", plan, json.encode(sound_stack())),
+      with_key("sue", "limits").new_request("PUT", "/limits", limits_json(70, 20)),
+    ]
+
+    replies = calls.map(call => call.send())
+    _ = sue.put(plan, json.encode(staggered_stack()))
+    _ = sue.put("/limits", limits_json(80, 0))
+    for i, call in calls {
+      expect replies[i].status() == 200 and is_same(call.send(), replies[i])
+    }
+
+    expect sue.get(plan).int_at("revision") == 3 and sue.get("/limits").body == limits_json(80, 0)
+  })
+}
+
 // What can come between a request and its repeat.
 type Interlude = seal | reopen | revise(is_sound: Bool) | allow(is_lax: Bool) | cut_power
 type Interludes = List<Interlude> where it.size <= 8

@@ -137,7 +137,13 @@ fn report(state: State, id: Str) -> Report {
 }
 
 // This begins as every other error does.
-data Refusal is Json { error: Text, message: Text, limits: Limits, at_fault: List<Finding> }
+data Refusal is Json {
+  error: Text,
+  message: Text,
+  revision: Int,
+  limits: Limits,
+  at_fault: List<Finding>,
+}
 
 // The store discards a change that answers with a 4xx, and the history has to keep a refusal. So
 // inside the change a refusal has this status, which no client sees.
@@ -153,6 +159,7 @@ fn seal(caller: SignedIn<Text>, request: Request, id: Str, seen: Seen) -> Respon
   }
 
   response = database.write(request, caller, (state, tx) => try_to_seal(edit state, tx, id, seen))
+  check_repeat(request, id, response)
   if response.status != saved_refusal { return response }
   http.json(422, response.bytes()?.utf8() else panic("a refusal has no body"))
 }
@@ -167,29 +174,39 @@ fn try_to_seal(edit state: State, tx: Tx, id: Str, seen: Seen) -> Response {
   claim if succeeds {
     match plans.added_action(old state, state, id) {
       some(:sealed(_)) => result.status == 200
-      some(:refused(limits, at_fault)) =>
-        result.status == saved_refusal and names(result, limits, at_fault)
+      some(:refused(limits, at_fault)) => result.status == saved_refusal
+        and state.plans.row(id) is some(plan)
+        and names(result, plan.revision, limits, at_fault)
       else => false
     }
   }
 
   match plans.seal(edit state, tx, id, seen.revision) {
     :sealed(_) => http.json_of(200, view_of(state, id))
-    :refused(limits, at_fault) => refuse(limits, at_fault)
+    :refused(limits, at_fault) => refuse(plans.find(state, id).revision, limits, at_fault)
   }
 }
 
-fn refuse(limits: Limits, at_fault: List<Finding>) -> Response {
-  claim result.status == saved_refusal and names(result, limits, at_fault)
+fn refuse(revision: Int, limits: Limits, at_fault: List<Finding>) -> Response {
+  claim result.status == saved_refusal and names(result, revision, limits, at_fault)
 
   message = "the plan has {at_fault.size.with_noun("box", "boxes")} at fault"
-  http.json_of(saved_refusal, Refusal { error: "unsafe_stack", message, limits, at_fault })
+  http.json_of(saved_refusal, Refusal {
+    error: "unsafe_stack",
+    message,
+    revision,
+    limits,
+    at_fault,
+  })
 }
 
-// The body is the JSON of a refusal with these limits and findings.
-spec fn names(response: Response, limits: Limits, at_fault: [Finding]) -> Bool {
+// The body is the JSON of a refusal with this revision, and these limits and findings.
+spec fn names(response: Response, revision: Int, limits: Limits, at_fault: [Finding]) -> Bool {
   response.bytes() is some(body) and any refusal: Refusal {
-    json.spells(body, refusal) and refusal.limits == limits and refusal.at_fault == at_fault
+    json.spells(body, refusal)
+      and refusal.revision == revision
+      and refusal.limits == limits
+      and refusal.at_fault == at_fault
   }
 }
 
@@ -204,8 +221,42 @@ fn reopen(
 ) -> Response {
   claim before plans.reopen(seen_revision: named) { named == seen.revision }
 
-  database.write(request, caller, (state, tx) => {
+  response = database.write(request, caller, (state, tx) => {
     plans.reopen(edit state, tx, id, seen.revision, reopening.reason)
     http.json_of(200, view_of(state, id))
   })
+
+  check_repeat(request, id, response)
+  response
+}
+
+// The store gives a repeated request its first reply, whatever has become of the plan since.
+fn check_repeat(request: Request, id: Str, response: Response) {
+  if not response.is_repeat { return }
+  if not database.read(request, state => is_still_true(state, id, response)) {
+    fail error.new_with_cause(
+      409,
+      "the reply to this key is out of date, so use a new key",
+      :key_conflict,
+      code: "key_reused",
+    )
+  }
+}
+
+// Whether an earlier reply to a seal or a reopening is true of the plan as it stands.
+fn is_still_true(state: State, id: Str, reply: Response) -> Bool {
+  body = reply.bytes()?.utf8() else panic("a stored reply has no body")
+  plan = plans.find(state, id)
+  if reply.status != saved_refusal {
+    // allow(mass-assignment): this is our own reply, and it's only compared.
+    return json.try_decode<PlanView>(body) == some(view(id, plan))
+  }
+
+  // An older build's refusal has no revision, so there's no telling.
+  // allow(mass-assignment): as above.
+  refusal = json.try_decode<Refusal>(body) else return false
+  plan.seal is none
+    and refusal.revision == plan.revision
+    and refusal.limits
+      == state.limits.tightened_by(plans.current_stack(state, id, plan).customer_limits)
 }
