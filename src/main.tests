@@ -847,11 +847,12 @@ test "a plan is held to its customer's overhang limit, revision by revision" wit
     expect events.json_at("items.1.limits") == limits_json(70, 9)
     expect events.json_at("items.3.limits") == limits_json(70, 10)
 
+    bare = json.encode(overhanging_stack())
+    expect is_conflict(lee.put(plan, bare), "sealed")
     _ = sue.post("{plan}/reopen", torn)
-    _ = lee.put(plan, json.encode(overhanging_stack()))
-    third = lee.get("{plan}/revisions/3")
-    expect third.status() == 200 and not third.contains("customer_limits")
-    expect lee.get("{plan}/check").json_at("limits") == limits_json(70, 20)
+    expect is_conflict(lee.put(plan, bare), "customer_limits_missing")
+    expect lee.get("{plan}/revisions/3").status() == 404
+    expect lee.get("{plan}/check").json_at("limits") == limits_json(70, 10)
   })
 }
 
@@ -1098,6 +1099,24 @@ test "whatever has happened since, a repeat gets its first reply just while that
 
       expect sue.get(plan).body == shown and history_of(plan) == history
     }
+  })
+}
+
+test "a customer's limits can be dropped on purpose, but not by leaving them out" with scenarios {
+  with_usual_limits(() => {
+    (liz, plan) = (person("liz"), add_customer_plan(overhanging_stack(), `{"max_overhang_mm":5}`))
+    bare = json.encode(overhanging_stack())
+    expect is_conflict(liz.put(plan, bare), "customer_limits_missing")
+    expect is_conflict(liz.put("{plan}?revision=7", bare), "stale_revision")
+    expect liz.get(plan).int_at("revision") == 1 and history_of(plan) == "lee created 1"
+    refusal = liz.post("{plan}/seal", "")
+    expect refusal.status() == 422 and refusal.json_at("limits") == limits_json(70, 5)
+
+    expect liz.put(plan, with_terms(overhanging_stack(), `{}`)).int_at("revision") == 2
+    expect liz.put(plan, bare).int_at("revision") == 3
+    expect liz.get("{plan}/revisions/3").body == bare
+    expect liz.get("{plan}/check").json_at("limits") == limits_json(70, 20)
+    expect liz.post("{plan}/seal", "").json_at("seal.limits") == limits_json(70, 20)
   })
 }
 
