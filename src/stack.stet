@@ -46,6 +46,11 @@ pub data Stack {
 
 pub Stack is Json { null_is_none = false }
 
+pub fn Stack.gives_a_limit(self) -> Bool {
+  terms = @customer_limits else return false
+  terms.min_support_percent is not none or terms.max_overhang_mm is not none
+}
+
 fn has_fitting_count(layers: [Layer]) -> Bool {
   1 <= layers.sum(layer => layer.boxes.size) <= max_boxes
 }

@@ -127,6 +127,17 @@ pub State is saved_state.Stored {
     kept_new_stacks = tx.keeps_rule("a new revision becomes its plan's own", are_stacks_in_force)
     proved require kept_new_stacks
 
+    are_terms_kept = plans.all_changes(before.plans, (id, earlier, changed) => {
+      was = earlier else return true
+      plan = changed else return true
+      plan.revision == was.revision
+        or stacks.get((id, plan.revision))?.customer_limits is not none
+        or not (before.stacks.get((id, was.revision)) is some(last) and last.gives_a_limit())
+    })
+
+    kept_terms = tx.keeps_rule("a customer's limits are only dropped on purpose", are_terms_kept)
+    proved require kept_terms
+
     seals_are_earned = plans.all_changes(before.plans, (id, _, changed) => {
       plan = changed else return true
       seal = plan.seal else return true

@@ -140,6 +140,28 @@ test "a seal can't ignore a customer's stricter limit, or go by a laxer one" {
   }
 }
 
+test "a customer's limits are only dropped on purpose" {
+  rule = "a customer's limits are only dropped on purpose"
+  (support, overhang) =
+    (CustomerLimits { min_support_percent: 1 }, CustomerLimits { max_overhang_mm: 0 })
+  cases: List<(CustomerLimits?, CustomerLimits?, Text)> = [
+    (support, none, rule),
+    (overhang, none, rule),
+    (support, overhang, ""),
+    (support, CustomerLimits {}, ""),
+    (CustomerLimits {}, none, ""),
+    (none, none, ""),
+  ]
+  for (first, second, expected) in cases {
+    before = with_plan(Stack { ..sound_stack(), customer_limits: first })
+    expect broken_rule(before, loader_role, state => {
+      state.stacks.insert(("p", 2), Stack { ..sound_stack(), customer_limits: second })
+      _ = state.plans.update("p", plan => { plan.revision = 2 })
+      record(edit state, "ann", 2, :revised)
+    }) == expected
+  }
+}
+
 test "a sealed plan doesn't change, even to a stack that passes" {
   seal = each(none, some(Seal { at: Moment.epoch(), by: "ann", limits: strictest }))
   expect broken_rule(with_sealed_plan(), supervisor_role, state => {
