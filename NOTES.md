@@ -28,6 +28,7 @@ customers should get laxer terms, who approves them?
     before there were customer limits.
 11. A seal or a reopening, repeated or not, never reports a status or a refusal that's no longer true of
     the plan.
+12. A limit is changed or dropped only by a request that says so.
 
 ## Other rules
 - There's one warehouse. Everyone who's signed in sees every plan, and may revise or seal any open one.
@@ -58,8 +59,9 @@ customers should get laxer terms, who approves them?
   ranges. A null or any other field, even the height tolerance, is a bad value.
 - A plan is judged by the stricter of its customer's limit and the warehouse's, for support and overhang
   separately, at the moment of the check or the seal. Those are the `limits` that are shown and recorded.
-- `customer_limits` belongs to a revision, and is shown as it was given, even if it's `{}`. A revision that
-  leaves it out has none, so any loader can change or drop it by revising an open plan.
+- `customer_limits` belongs to a revision, and is shown as it was given, even if it's `{}`. Any loader can
+  change or drop it by revising an open plan. A limit that's laxer than the warehouse's still has to be
+  sent again or dropped. `sealed` and `stale_revision` come before `customer_limits_missing`.
 - Changing the limits doesn't reopen a sealed pallet. Its seal shows the limits that it passed under.
 - Limits that were saved before there was a tolerance show it as 0, and the boxes of the refusals from
   then show `gap_mm` 0.

@@ -76,7 +76,8 @@ With lighter tins it's sealed, and stays so until Sue reopens it:
   place a box's corner from the pallet's, along its length and width, and may be negative.
 - A stack may have `customer_limits` beside its `reference`, such as `{"max_overhang_mm": 5}`. It takes
   `min_support_percent` (1 to 100), `max_overhang_mm` (0 to 10,000), both or neither, and is shown with its
-  revision as it was given. A revision that leaves it out has none, so send it again with each `PUT`.
+  revision as it was given. One that's sent replaces the old one whole, so `{}` drops the limits. While
+  the plan has a customer limit, a `PUT` without `customer_limits` gets 409 `customer_limits_missing`.
 - The `limits` of a check, a refusal and a seal are the three figures that the plan was judged by.
 - A box's `faults` are any of `support`, `overhang`, `crush` and `overlap`, which means that it takes up
   the same space as another in its layer, or lies on or under one, with a gap of no more than the

@@ -687,7 +687,9 @@ test "both histories come oldest first, a page at a time, with the time of each 
 }
 
 type Person = lee | sue
-type Terms = absent | lax | strict  // A customer's support limit of 75 is lax, and 76 is strict.
+
+// A customer's support limit of 75 is lax, and 76 is strict.
+type Terms = absent | empty | lax | strict
 
 type Deed =
   | revise(is_staggered: Bool, terms: Terms)
@@ -702,7 +704,7 @@ test "a plan's life agrees with a plain model" (steps: Steps) with scenarios {
   with_server(() => {
     plan = add_plan(sound_stack())
     var is_sealed = false, staggered = false, lax = false, revision = 1, history = "lee created 1"
-    var is_customer_strict = false
+    var terms_in_force = Terms.absent
     for (who, deed) in steps {
       client = person(who.name)
       match deed {
@@ -710,20 +712,26 @@ test "a plan's life agrees with a plain model" (steps: Steps) with scenarios {
           stack = if is_staggered { staggered_stack() } else { sound_stack() }
           body = match terms {
             :absent => json.encode(stack)
+            :empty => with_terms(stack, `{}`)
             :lax => with_terms(stack, `{"min_support_percent":75}`)
             :strict => with_terms(stack, `{"min_support_percent":76}`)
           }
 
-          expect client.put(plan, body).status() == if is_sealed { 409 } else { 200 }
-          if not is_sealed {
+          reply = client.put(plan, body)
+          if is_sealed {
+            expect is_conflict(reply, "sealed")
+          } else if terms is :absent and terms_in_force is :lax | :strict {
+            expect is_conflict(reply, "customer_limits_missing")
+          } else {
+            expect reply.status() == 200
             staggered = is_staggered
-            is_customer_strict = terms is :strict
+            terms_in_force = terms
             revision += 1
             history += ", {who.name} revised {revision}"
           }
         }
         :seal => {
-          is_unsafe = staggered and (not lax or is_customer_strict)
+          is_unsafe = staggered and (not lax or terms_in_force is :strict)
           expected = if is_sealed { 409 } else if is_unsafe { 422 } else { 200 }
           expect client.post("{plan}/seal", "").status() == expected
           if expected == 422 { history += ", {who.name} refused {revision}" }
@@ -779,9 +787,10 @@ test "customer limits are shown as they were given, and belong to their revision
     (lee, plan) = (person("lee"), add_customer_plan(sound_stack(), terms))
     expect lee.get(plan).json_at("stack") == with_terms(sound_stack(), terms)
 
-    _ = lee.put(plan, json.encode(sound_stack()))
+    _ = lee.put(plan, with_terms(sound_stack(), `{}`))
+    expect lee.put(plan, json.encode(sound_stack())).int_at("revision") == 3
     expect lee.get("{plan}/revisions/1").json_at("customer_limits") == terms
-    for path in [plan, "{plan}/revisions/2"] {
+    for path in [plan, "{plan}/revisions/3"] {
       expect not lee.get(path).contains("customer_limits")
     }
   })

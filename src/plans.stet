@@ -3,7 +3,7 @@
 import error
 import server/saved_state { Tx }
 import ./inspection { Finding }
-import ./limits { Limits }
+import ./limits { CustomerLimits, Limits }
 import ./stack { Stack }
 import ./state { Action, Event, Plan, Reason, Seal, State }
 
@@ -25,11 +25,20 @@ pub fn create(edit state: State, edit tx: Tx, stack: Stack) -> Text {
 }
 
 pub fn revise(edit state: State, tx: Tx, id: Str, seen_revision: Int?, stack: Stack) {
-  claim succeeds == may_change(old state, id, seen_revision)
+  claim succeeds
+    == (may_change(old state, id, seen_revision) and not omits_limits(old state, id, stack))
   claim if succeeds { stack_of(state, id) == some(stack) }
   claim state.plans.differs_only_at((old state).plans, id)
 
-  revision = find_to_change(state, id, seen_revision).revision + 1
+  plan = find_to_change(state, id, seen_revision)
+  if stack.customer_limits is none and current_stack(state, id, plan).gives_a_limit() {
+    fail error.conflict(
+      "the plan has customer_limits, so send them again, or send an empty object to drop them",
+      code: "customer_limits_missing",
+    )
+  }
+
+  revision = plan.revision + 1
   state.plans.put(id, Plan { reference: stack.reference, revision })
   state.stacks.insert((id, revision), stack)
   record(edit state, tx, id, revision, :revised)
@@ -128,6 +137,12 @@ pub spec fn may_change(state: State, id: Str, seen_revision: Int?) -> Bool {
 spec fn is_as_seen(state: State, id: Str, seen_revision: Int?) -> Bool {
   plan = state.plans.row(id) else return false
   seen_revision is none or seen_revision == some(plan.revision)
+}
+
+// The plan has a customer limit, and this stack for it has no `customer_limits` at all.
+spec fn omits_limits(state: State, id: Str, stack: Stack) -> Bool {
+  terms = stack_of(state, id)?.customer_limits else return false
+  stack.customer_limits is none and terms != CustomerLimits {}
 }
 
 pub spec fn is_sealed(state: State, id: Str) -> Bool {
