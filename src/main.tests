@@ -1129,6 +1129,29 @@ test "a customer's limits can be dropped on purpose, but not by leaving them out
   })
 }
 
+fn is_bad_field(reply: Reply, field: Str) -> Bool {
+  reply.status() == 400 and reply.text_at("field") == field
+}
+
+test "a revision that's named in the wrong way is refused, and not ignored" with scenarios {
+  with_usual_limits(() => {
+    (lee, plan, stack) = (person("lee"), add_plan(one_box_at(0)), json.encode(one_box_at(0)))
+    _ = lee.put(plan, stack)
+    expect is_bad_field(lee.post("{plan}/seal?rev=1", ""), "rev")
+    expect is_bad_field(lee.post("{plan}/seal?revision=2&rev=1", ""), "rev")
+    expect is_bad_field(lee.post("{plan}/seal?Revision=1", ""), "Revision")
+    expect is_bad_field(lee.post("{plan}/seal", `{"revision": 1}`), "revision")
+    expect lee.post("{plan}/seal", "revision=1", :form).status() == 400
+    expect is_bad_field(lee.put("{plan}?rev=1", stack), "rev")
+    expect history_of(plan) == "lee created 1, lee revised 2"
+
+    expect lee.post("{plan}/seal?revision=2", `{}`).text_at("status") == "sealed"
+    expect is_bad_field(person("sue").post("{plan}/reopen?rev=1", torn), "rev")
+    expect lee.post("{plan}/reopen?rev=1", torn).status() == 403
+    expect lee.get(plan).text_at("status") == "sealed"
+  })
+}
+
 // The access test and the request search find each route by themselves.
 fn set_up_warehouse(name: Str) -> Customer {
   (sue, lee) = (person("sue"), person("lee"))
