@@ -4,7 +4,9 @@ import tasks
 import time
 import server/access_test { Customer }
 import server/request_search
-import server/scenarios { Call, Reply, TestClient, anonymous, as_user, power_loss, start, wait }
+import server/scenarios {
+  BodyType, Call, Reply, TestClient, anonymous, as_user, power_loss, served_routes, start, wait,
+}
 import ./samples {
   box, interlocked_stack, plain_carton, sound_stack, stack_of, staggered_stack, uneven_stack,
 }
@@ -1149,6 +1151,66 @@ test "a revision that's named in the wrong way is refused, and not ignored" with
     expect is_bad_field(person("sue").post("{plan}/reopen?rev=1", torn), "rev")
     expect lee.post("{plan}/reopen?rev=1", torn).status() == 403
     expect lee.get(plan).text_at("status") == "sealed"
+  })
+}
+
+type QueryName = Text where it.size <= 40 and it != "revision"
+
+// This finds each route that changes a plan by itself.
+test "no change to a plan ignores a name in its query" (name: QueryName, is_sealed: Bool)
+    with scenarios {
+  with_server(() => {
+    (sue, plan) = (person("sue"), add_plan(sound_stack()))
+    if is_sealed { _ = sue.post("{plan}/seal", "") }
+    (history, sent) = (history_of(plan), name.percent_encode())
+    changes = served_routes()
+      .filter(((method, route)) => method != "GET" and route.starts_with("/plans/:id"))
+    expect changes.size >= 3
+    for (method, route) in changes {
+      path = route.replace("/plans/:id", plan)
+      body: Text = match route {
+        "/plans/:id" => json.encode(sound_stack())
+        "/plans/:id/reopen" => torn
+        else => ""
+      }
+
+      for query in ["{sent}=1", "{sent}=", "revision=1&{sent}=1", "{sent}=1&revision=1"] {
+        expect is_bad_field(sue.call(method, "{path}?{query}", body), name)
+      }
+    }
+
+    expect history_of(plan) == history
+  })
+}
+
+test "no change to a plan ignores a name in its body" with scenarios {
+  name = each("revision", "rev", "Revision", "limits")
+  with_server(() => {
+    (sue, plan) = (person("sue"), add_plan(sound_stack()))
+    for value in ["1", "null", `{}`] {
+      member = "\"{name}\":{value}"
+      expect is_bad_field(sue.put(plan, "\{{member},{json.encode(sound_stack())[1..]}"), name)
+      expect is_bad_field(sue.post("{plan}/reopen", "\{{member},{torn[1..]}"), name)
+      for body_type in [BodyType.json, :form, :text] {
+        expect is_bad_field(sue.post("{plan}/seal", "\{{member}}", body_type), name)
+      }
+    }
+
+    expect history_of(plan) == "lee created 1"
+  })
+}
+
+test "a seal takes an empty body or an empty object, whatever its content type, and no other"
+    with scenarios {
+  (body_type, good) = (each(BodyType.json, :form, :text), each("", `{}`, "\{ }\n"))
+  with_server(() => {
+    (lee, plan) = (person("lee"), add_plan(sound_stack()))
+    for bad in ["revision=1", "1", "null", "[]", `""`, " ", `{`, `{}{}`, `{"":1}`] {
+      expect lee.post("{plan}/seal", bad, body_type).status() == 400
+    }
+
+    expect history_of(plan) == "lee created 1"
+    expect lee.post("{plan}/seal", good, body_type).text_at("status") == "sealed"
   })
 }
 
