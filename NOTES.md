@@ -29,6 +29,7 @@ customers should get laxer terms, who approves them?
 11. A seal or a reopening, repeated or not, never reports a status or a refusal that's no longer true of
     the plan.
 12. A limit is changed or dropped only by a request that says so.
+13. A change to a plan whose query or body names a revision never acts on another.
 
 ## Other rules
 - There's one warehouse. Everyone who's signed in sees every plan, and may revise or seal any open one.

@@ -91,6 +91,7 @@ With lighter tins it's sealed, and stays so until Sue reopens it:
   up to a gram. It exceeds `max_load_g` just when there's a `crush` fault. **An excess of less than a
   milligram may be let pass,** and left out of `load_g`. A milligram or more never is.
 - Add `?revision=N` to a plan's `PUT`, seal or reopening to be sure of acting on the revision that you saw.
+  Any other name in their query gets a 400, and so does a seal's body unless it's empty or `{}`.
 - An error is `{"error": CODE, "message": …}`. A 409's code is usually `sealed`, `not_sealed` or
   `stale_revision`, and a 400 names the bad `field`.
 - A list is `{"items": […], "next": …}`. Pass `next` as `?from=` until it's null. `?limit=` is up to 200.

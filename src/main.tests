@@ -1175,7 +1175,9 @@ test "no change to a plan ignores a name in its query" (name: QueryName, is_seal
       }
 
       for query in ["{sent}=1", "{sent}=", "revision=1&{sent}=1", "{sent}=1&revision=1"] {
-        expect is_bad_field(sue.call(method, "{path}?{query}", body), name)
+        reply = sue.call(method, "{path}?{query}", body)
+        expect reply.status() == 400 and reply.text_at("error") == "unknown_name"
+        if not name.is_empty() { expect reply.text_at("field") == name }
       }
     }
 

@@ -5,6 +5,7 @@ import server/http { Created, Reply, Request, Response, SignedIn }
 import server/saved_state { Tx }
 import server/verbs { Verbs }
 import ./access { Supervisor }
+import ./inputs { OnlyRevision }
 import ./inspection { Finding }
 import ./limits { Limits }
 import ./paging { Page, PageSize }
@@ -65,7 +66,14 @@ fn create(caller: SignedIn<Text>, request: Request, stack: Stack) -> Response {
 data Seen { revision: Int? }
 Seen is http.Query { null_is_none = false }
 
-fn revise(caller: SignedIn<Text>, request: Request, id: Str, seen: Seen, stack: Stack) -> Response {
+fn revise(
+  caller: SignedIn<Text>,
+  request: Request,
+  id: Str,
+  _: OnlyRevision,
+  seen: Seen,
+  stack: Stack,
+) -> Response {
   database.write(request, caller, (state, tx) => {
     plans.revise(edit state, tx, id, seen.revision, stack)
     http.json_of(200, view_of(state, id))
@@ -150,7 +158,14 @@ data Refusal is Json {
 const saved_refusal = 202
 
 // A plan that fails gets 422, so that a client that only looks at the status won't ship it.
-fn seal(caller: SignedIn<Text>, request: Request, id: Str, seen: Seen) -> Response {
+fn seal(
+  caller: SignedIn<Text>,
+  request: Request,
+  id: Str,
+  _: OnlyRevision,
+  seen: Seen,
+  body: http.Body,
+) -> Response {
   claim if succeeds {
     any saved_state.Database<State>.write returned saved {
       result.bytes() == saved.bytes()
@@ -158,6 +173,7 @@ fn seal(caller: SignedIn<Text>, request: Request, id: Str, seen: Seen) -> Respon
     }
   }
 
+  inputs.check_no_fields(body)
   response = database.write(request, caller, (state, tx) => try_to_seal(edit state, tx, id, seen))
   check_repeat(request, id, response)
   if response.status != saved_refusal { return response }
@@ -216,6 +232,7 @@ fn reopen(
   caller: Supervisor,
   request: Request,
   id: Str,
+  _: OnlyRevision,
   seen: Seen,
   reopening: Reopening,
 ) -> Response {
