@@ -164,6 +164,25 @@ test "a request that leaves the tolerance out never undoes one that's set at the
   })
 }
 
+test "one limit can be set without sending the others" with scenarios {
+  with_usual_limits(() => {
+    sue = person("sue")
+    expected = [limits_json(90, 20, 0), limits_json(90, 10, 0), limits_json(90, 10, 3)]
+    expect sue.put("/limits", `{"min_support_percent": 90}`).body == expected[0]
+    expect sue.put("/limits", `{"max_overhang_mm": 10}`).body == expected[1]
+    expect sue.put("/limits", `{"height_tolerance_mm": 3}`).body == expected[2]
+    expect sue.put("/limits", `{}`).status() == 400
+    with_null = sue.put("/limits", `{"min_support_percent": null, "max_overhang_mm": 5}`)
+    expect is_bad_field(with_null, "min_support_percent")
+
+    power_loss()
+    start([])
+    changes = sue.get("/limits/history")
+    expect sue.get("/limits").body == expected[2] and changes.int_at("items.size") == 4
+    for i, limits in expected { expect changes.json_at("items.{i + 1}.limits") == limits }
+  })
+}
+
 test "a check names the boxes at fault under the limits in force" with scenarios {
   with_server(() => {
     (lee, plan) = (person("lee"), add_plan(staggered_stack()))
