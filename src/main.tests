@@ -7,6 +7,7 @@ import server/request_search
 import server/scenarios {
   BodyType, Call, Reply, TestClient, anonymous, as_user, power_loss, served_routes, start, wait,
 }
+import ./limits { Overhang, Percent, Tolerance }
 import ./samples {
   box, interlocked_stack, plain_carton, sound_stack, stack_of, staggered_stack, uneven_stack,
 }
@@ -180,6 +181,49 @@ test "one limit can be set without sending the others" with scenarios {
     changes = sue.get("/limits/history")
     expect sue.get("/limits").body == expected[2] and changes.int_at("items.size") == 4
     for i, limits in expected { expect changes.json_at("items.{i + 1}.limits") == limits }
+  })
+}
+
+const limit_names: List<Text> = ["min_support_percent", "max_overhang_mm", "height_tolerance_mm"]
+
+type LimitRequests = List<(Percent?, Overhang?, Tolerance?)> where it.size <= 6
+
+test "each limit is the last figure that was given for it" (requests: LimitRequests)
+    with scenarios {
+  with_server(() => {
+    sue = person("sue")
+    var figures: List<Int> = [100, 0, 0], changes = 0
+    for (support, overhang, tolerance) in requests {
+      given: List<Int?> = [support, overhang, tolerance]
+      var members = List<Text>()
+      for i, name in limit_names {
+        figures[i] = given[i] else continue
+        members.push("\"{name}\":{figures[i]}")
+      }
+
+      reply = sue.put("/limits", "\{{members.join(",")}}")
+      (expected, history) =
+        (limits_json(figures[0], figures[1], figures[2]), sue.get("/limits/history"))
+      if members.is_empty() {
+        expect reply.status() == 400
+      } else {
+        expect reply.body == expected and history.json_at("items.{changes}.limits") == expected
+        changes += 1
+      }
+
+      expect sue.get("/limits").body == expected and history.int_at("items.size") == changes
+    }
+  })
+}
+
+test "limits that are set separately, at the same time, are all kept" with scenarios {
+  with_server(() => {
+    statuses = simulate(only: [], () => tasks.map_index(3, i => {
+      person("sue").put("/limits", "\{\"{limit_names[i]}\":{10 + i}}").status()
+    }))
+
+    expect statuses == [200, 200, 200]
+      and person("sue").get("/limits").body == limits_json(10, 11, 12)
   })
 }
 
