@@ -54,8 +54,7 @@ customers should get laxer terms, who approves them?
   contact with each box, even where those overlap.
 - A box's `gap_mm` is the widest gap between its base and a box that it touches, or 0 if there's none.
 - The support limit is 1 to 100%, the overhang limit 0 to 10,000 mm, and the height tolerance 0 to 50 mm.
-  They start at 100%, 0 mm and 0 mm. A request that sets the limits and leaves out the tolerance keeps
-  the one in force. A null tolerance is a bad value.
+  They start at 100%, 0 mm and 0 mm. A request that sets the limits gets 400 if it gives none, or a null.
 - A stack's `customer_limits` may give a support limit, an overhang limit, both or neither, in the same
   ranges. A null or any other field, even the height tolerance, is a bad value.
 - A plan is judged by the stricter of its customer's limit and the warehouse's, for support and overhang

@@ -69,7 +69,7 @@ With lighter tins it's sealed, and stays so until Sue reopens it:
 | `GET /plans/:id/history` | Lists who `created`, `revised`, was `refused`, `sealed` and `reopened`, and when |
 | `GET /plans/:id/revisions/:n` | Shows the stack as it was in that revision |
 | `GET /limits`, `GET /limits/history` | Show the warehouse's limits, and who has set them |
-| `PUT /limits` | Sets the warehouse's limits. `height_tolerance_mm` may be left out, to keep it. Supervisors only |
+| `PUT /limits` | Sets one or more of the warehouse's limits, keeps the rest, and shows all three. Supervisors only |
 | `GET /healthz` | Answers while the server is up, and needs no token |
 
 - Lengths are whole millimetres and weights whole grams. Layers go from the bottom up. `x_mm` and `y_mm`

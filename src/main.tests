@@ -114,7 +114,10 @@ test "the limits start strict, and only a supervisor can set them" with scenario
     expect lee.put("/limits", limits_json(70, 25)).status() == 403
     expect sue.put("/limits", limits_json(each(0, 101), 25)).status() == 400
     expect sue.put("/limits", limits_json(70, -1)).status() == 400
-    expect sue.put("/limits", `{"min_support_percent":70}`).status() == 400
+    expect is_bad_field(
+      sue.put("/limits", limits_json(70, 25).replace("25", "null")),
+      "max_overhang_mm",
+    )
     expect lee.get("/limits").body == limits_json(100, 0)
 
     expect sue.put("/limits", limits_json(70, 25)).status() == 200
