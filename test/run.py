@@ -19,9 +19,9 @@ SETTINGS = {**os.environ, "LOADER_TOKENS": f"lee:{LOADER}", "SUPERVISOR_TOKENS":
 
 
 @contextlib.contextmanager
-def server(data="data", log=None):
+def server(data="data", log=None, **changed):
     """Runs the server for the length of a block, and then kills it without warning."""
-    settings = {**SETTINGS, "DATA": data}
+    settings = {**SETTINGS, "DATA": data, **changed}
     with subprocess.Popen([os.environ["PROGRAM"]], env=settings, stdout=subprocess.PIPE,
                           stderr=log) as process:
         try:
@@ -117,6 +117,16 @@ for shared in [f"sue:{LOADER}", f"lee:{SUPERVISOR}"]:
     settings = {**SETTINGS, "LOADER_TOKENS": shared}
     refused = subprocess.run([os.environ["PROGRAM"]], env=settings, capture_output=True, timeout=30)
     assert refused.returncode == 2 and b"shares a name or a token" in refused.stderr, refused
+
+SHORT, LONG_ENOUGH = "0123456789abcde", "0123456789abcdef"
+for name, value in [("SUPERVISOR_TOKENS", f"sue:{SHORT}"), ("LOADER_TOKENS", f"lee:{LOADER},liz:{SHORT}")]:
+    settings = {**SETTINGS, name: value, "DATA": "untouched"}
+    refused = subprocess.run([os.environ["PROGRAM"]], env=settings, capture_output=True, text=True, timeout=30)
+    assert refused.returncode == 2 and name in refused.stderr, refused
+    assert SHORT not in refused.stdout + refused.stderr and not os.path.exists("untouched"), refused
+
+with server("sixteen", SUPERVISOR_TOKENS=f"sue:{LONG_ENOUGH}"):
+    call("PUT", "/limits", 200, {"min_support_percent": 90}, LONG_ENOUGH)
 
 with server() as process:
     call("POST", "/plans", 400, stack([[box(i)] for i in range(1001)]))
