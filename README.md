@@ -19,9 +19,9 @@ each and the warehouse's. A customer's limit never loosens the warehouse's, sinc
     export SUPERVISOR_TOKENS=sue:[REDACTED]
     tmp/main
 
-Each variable is a comma-separated list of `name:token` pairs. Use random tokens of 16 bytes or more,
-and restart to change them. It listens on `HOST` and `PORT` (127.0.0.1:8080), and keeps its data in the
-folder `DATA` (data/). If it's called by a host name, list that in `HOSTS`.
+Each variable is a comma-separated list of `name:token` pairs. Use random tokens, and restart to change
+them. It won't start if one is under 16 bytes. It listens on `HOST` and `PORT` (127.0.0.1:8080), and keeps
+its data in the folder `DATA` (data/). If it's called by a host name, list that in `HOSTS`.
 
 The data only grows, since every revision and every refusal is kept for good. Data from an older
 build opens as it is, but take a backup first, since that build may not open it afterward.
