@@ -74,6 +74,8 @@ fn revise(
   seen: Seen,
   stack: Stack,
 ) -> Response {
+  claim before plans.revise(seen_revision: named) { named == seen.revision }
+
   database.write(request, caller, (state, tx) => {
     plans.revise(edit state, tx, id, seen.revision, stack)
     http.json_of(200, view_of(state, id))
@@ -166,6 +168,7 @@ fn seal(
   seen: Seen,
   body: http.Body,
 ) -> Response {
+  claim before plans.seal(seen_revision: named) { named == seen.revision }
   claim if succeeds {
     any saved_state.Database<State>.write returned saved {
       result.bytes() == saved.bytes()
