@@ -31,9 +31,11 @@ def server(data="data", log=None, **changed):
             process.kill()
 
 
-def call(method, path, status, body=None, token=LOADER):
+def call(method, path, status, body=None, token=LOADER, key=None):
     connection = http.client.HTTPConnection("127.0.0.1", int(os.environ["PORT"]), timeout=60)
     headers = {"Authorization": f"Bearer {token}", "Content-Type": "application/json"}
+    if key:
+        headers["Idempotency-Key"] = key
     connection.request(method, path, None if body is None else json.dumps(body, indent=2), headers)
     reply = connection.getresponse()
     text = reply.read()
@@ -178,6 +180,16 @@ with server() as process:
         page = call("GET", f"{plan}/history?limit=200&from={cursor}", 200)
         events, cursor = events + len(page["items"]), page["next"]
     assert events == 41
+
+    # The longest refusal is given to each twin, and only until the plan is revised.
+    with concurrent.futures.ThreadPoolExecutor(8) as pool:
+        twins = list(pool.map(lambda _: call("POST", plan + "/seal", 422, key="heap"), range(8)))
+    assert twins == [twins[0]] * 8 and twins[0]["revision"] == 1
+    call("PUT", plan, 200, {**heap, "customer_limits": {"max_overhang_mm": 0}})
+    assert call("POST", plan + "/seal", 409, key="heap")["error"] == "key_reused"
+
+    assert call("PUT", plan, 409, heap)["error"] == "customer_limits_missing"
+    assert call("POST", plan + "/seal", 400, heap)["field"] == "reference"
 
     process.terminate()
     assert process.wait(15) == 0, "the server didn't stop cleanly"
