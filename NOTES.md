@@ -1,11 +1,10 @@
 # Notes
 
 ## Open questions about the spec
-**May a customer's limit be laxer than the warehouse's?** The ticket says that a plan is held to each limit
-that it gives, and its cases are all stricter. If a laxer one replaced the warehouse's, any loader could seal
-a pallet that the supervisors' limits refuse, against SPEC.md and rules 1 and 5. So for now it's stored and
-shown as given, but the warehouse's limit still applies, and is the figure shown in `limits`. If some
-customers should get laxer terms, who approves them?
+**Should a seal or a reopening that was turned away use up its key?** For now only a 200 or a 422 does. One
+that got a 400, a 404, `sealed`, `not_sealed` or `stale_revision` did nothing, so its repeat is a new request.
+Its reply is then true, but it can act: a reopening that got `not_sealed` will open a plan that has been
+sealed since, unless it names another revision.
 
 ## What must always hold
 1. A pallet is sealed only if every box is supported enough, overhangs no more than is allowed, and
@@ -24,8 +23,8 @@ customers should get laxer terms, who approves them?
    than the tolerance, and never through another box.
 8. At a tolerance of 0, every verdict and figure is what it was before there was a tolerance.
 9. A pallet that breaks one of its customer's limits is never sealed.
-10. A plan's customer limits affect no other plan, and a plan without any is answered just as it was
-    before there were customer limits.
+10. A plan's customer limits affect no other plan, and a plan without any gets the verdict and the figures
+    that it did before there were customer limits.
 11. A seal or a reopening, repeated or not, never reports a status or a refusal that's no longer true of
     the plan.
 12. A limit is changed or dropped only by a request that says so.
@@ -59,10 +58,11 @@ customers should get laxer terms, who approves them?
   ranges. A null or any other field, even the height tolerance, is a bad value.
 - A plan is judged by the stricter of its customer's limit and the warehouse's, for support and overhang
   separately, at the moment of the check or the seal. Those are the `limits` that are shown and recorded.
+  Nobody can approve laxer terms.
 - `customer_limits` belongs to a revision, and is shown as it was given, even if it's `{}`. Any loader can
   change or drop it by revising an open plan. A limit that's laxer than the warehouse's still has to be
   sent again or dropped. `sealed` and `stale_revision` come before `customer_limits_missing`.
-- Changing the limits doesn't reopen a sealed pallet. Its seal shows the limits that it passed under.
+- Changing the limits doesn't reopen or flag a sealed pallet. Its seal shows the limits that it passed under.
 - Limits that were saved before there was a tolerance show it as 0, and the boxes of the refusals from
   then show `gap_mm` 0.
 - At any tolerance, the largest plans are answered within about five seconds.
@@ -71,9 +71,12 @@ customers should get laxer terms, who approves them?
   10,000 mm of the corner. A box weighs 1 g to 10 t, and can bear 0 to 1,000 t.
 - An unsafe plan can be stored. It's checked only when someone asks for a check or a seal.
 - Each refused seal is in the history, with its limits and the boxes at fault, however often it's
-  repeated. A mere check isn't. A stored refusal is shown as it was written, even if a check would give
-  other figures today.
+  asked for, but a repeat under the same key isn't, and nor is a mere check. A stored refusal is shown as
+  it was written, even if a check would give other figures today.
 - Reopening needs a reason, of up to 500 characters. Plans are never deleted.
 - A request that finds a plan in the wrong state gets `sealed` or `not_sealed`, whichever revision it names.
 - `?revision=` names a revision and not a seal. If a plan is reopened and sealed again without being
   revised, the same number still reopens it.
+- A repeat goes by how the plan stands now, and not by what happened in between. So a key that got
+  `key_reused` gets its first 422 again if the limits are put back.
+- A seal's body may have any content type. A token's 16 bytes are counted in UTF-8, without its name.

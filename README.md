@@ -64,7 +64,7 @@ With lighter tins it's sealed, and stays so until Sue reopens it:
 | `GET /plans` | Lists plans, newest first. Add `?status=open` or `?status=sealed` for just those |
 | `GET /plans/:id` | Shows a plan, with its seal and its stack |
 | `GET /plans/:id/check` | Shows every box's figures and faults under today's limits and its customer's, and changes nothing |
-| `POST /plans/:id/seal` | Checks the plan and seals it, or answers 422 with the boxes at fault |
+| `POST /plans/:id/seal` | Checks the plan and seals it, or answers 422 with the `revision` and the boxes at fault |
 | `POST /plans/:id/reopen` | Reopens a sealed plan, given a `reason`. Supervisors only |
 | `GET /plans/:id/history` | Lists who `created`, `revised`, was `refused`, `sealed` and `reopened`, and when |
 | `GET /plans/:id/revisions/:n` | Shows the stack as it was in that revision |
@@ -92,8 +92,8 @@ With lighter tins it's sealed, and stays so until Sue reopens it:
   milligram may be let pass,** and left out of `load_g`. A milligram or more never is.
 - Add `?revision=N` to a plan's `PUT`, seal or reopening to be sure of acting on the revision that you saw.
   Any other name in their query gets a 400, and so does a seal's body unless it's empty or `{}`.
-- An error is `{"error": CODE, "message": …}`. A 409's code is usually `sealed`, `not_sealed` or
-  `stale_revision`, and a 400 names the bad `field`.
+- An error is `{"error": CODE, "message": …}`. A 409's code is usually `sealed`, `not_sealed`,
+  `stale_revision`, `customer_limits_missing` or `key_reused`, and a 400 names the bad `field`.
 - A list is `{"items": […], "next": …}`. Pass `next` as `?from=` until it's null. `?limit=` is up to 200.
 - A write that's repeated within a day with the same `Idempotency-Key` header is done only once, and gets
   its first reply. But a seal or a reopening gets that only while the plan has the revision, status and seal
@@ -124,11 +124,12 @@ With lighter tins it's sealed, and stays so until Sue reopens it:
 - A box touches every box that's directly under it within the tolerance, and none through another box.
 - Above the first layer, the area that supports a box is the area through which it passes weight down.
 - It meets the warehouse's limits, and any customer limits in that revision. Those of an earlier revision
-  don't count, so a loader can drop them by revising the plan.
+  don't count, so a loader can drop them on purpose by revising the plan.
 
 **Proved of the stored data,** whichever route changes it, including any that's added later:
 - A plan is sealed only if its stack passes under its limits, and the seal records those. They come from
   the warehouse's limits at that moment and from the plan's own revision, so no other plan affects them.
+- A revision that gives a customer limit is never followed by one that leaves out `customer_limits`.
 - A sealed plan doesn't change until it's reopened.
 - Only a caller with a supervisor's rights reopens a plan or sets the warehouse's limits. That a loader's
   token doesn't give those rights is only tested.
@@ -143,10 +144,11 @@ nothing of records that were saved before a rule was added.
 
 **Proved of each action,** once its request has been read and let in:
 - Sealing an open plan seals it if it passes, and otherwise records a refusal. The reply to a refusal
-  is a 422, with the limits and the boxes that were recorded.
-- Revising an open plan saves the new stack. Reopening a sealed plan opens it and records the reason.
-- Each of those three is turned away if it names a revision that isn't the current one. So a reopening
-  that names a revision never opens a different one.
+  is a 422, with the plan's revision, and the limits and the boxes that were recorded.
+- Revising an open plan saves the new stack, unless the plan has a customer limit and the stack leaves out
+  `customer_limits`. Reopening a sealed plan opens it and records the reason.
+- Each of those three is turned away if it names a revision that isn't the current one. So one that
+  names a revision never acts on another.
 - A check goes by the same revision and limits as a seal would, and has the same figures and verdict.
 - Each entry of a plan's history is one of that plan's own records, with a refusal's boxes and figures.
 - A signed-in caller's name and role come from the same list of tokens.
@@ -158,10 +160,11 @@ or damaged data. And a seal is only as good as the sizes, weights and ratings th
 **Only tested:**
 - That each route runs the right action on what the request said. So it's only tested that the boxes, the
   customer limits and the warehouse's limits that are stored are the ones that were sent, and that
-  `?revision=` is heeded in a `PUT` or a seal.
-- That bad customer limits and repeated ids get a 400, and that a request which leaves out the tolerance
-  keeps it.
-- That tokens are read from the right settings, and that a good one is let in.
+  `?revision=` is read as it was sent.
+- That bad customer limits, repeated ids, unknown names in a change's query and a seal's bad body get a 400.
+- That a request which leaves out one of the warehouse's limits keeps it.
+- That a repeated seal or reopening gets its first reply just while that's still true.
+- That tokens are read from the right settings, a good one is let in, and a short one stops the start.
 - What the replies show, beyond what's listed above, and the JSON of any reply but a refusal. That includes
   how customer limits are shown, and that a history's pages are in order and leave nothing out.
 - That nothing acknowledged is lost in a race, a crash or a disk fault, and a repeat is done only once.

@@ -1,4 +1,5 @@
 # Reviews
+The owner has answered questions 1 to 12 below. 2, 4, 7, 11 and 12 are fixed, and the rest stay as built.
 
 ## 2027-01-06, at 33d5b18: no bug found
 Tried on the built server:

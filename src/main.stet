@@ -24,12 +24,17 @@
 // - A plan is judged by another plan's customer limits. See the claims on `Limits.tightened_by`,
 //   `plans.seal` and `plan_routes.report`.
 // - A plan that passes is refused, or a refusal goes unrecorded. See the claims on `plans.seal`.
-// - A reopening that names a revision opens another. See the claims on `plans.reopen`.
+// - A change that names a revision acts on another. See the claims in plans.stet, and inputs.stet
+//   for a revision that's named in the wrong way.
+// - A repeated seal or reopening gets a reply that's out of date. See `plan_routes.check_repeat`.
+// - Setting one of the warehouse's limits changes another. See `limit_routes.set`.
 // - A seal's reply differs from what was recorded. See `plan_routes.try_to_seal`.
 // - A token gets the role of another list. See the claim on `Roster.sign_in`.
+// - A token of under 16 bytes signs someone in. See `access.read_tokens`.
 // - A plan that fails its check is sealed, or a sealed plan changes. `State.rules` rules out these
 //   and those below, whichever route tries.
 // - A recorded refusal leaves out a box at fault, or names another.
+// - A revision drops a customer's limits just by leaving them out.
 // - A loader reopens a plan or sets the warehouse's limits.
 // - A change goes unrecorded, or the record is false or rewritten.
 
