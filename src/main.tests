@@ -1124,6 +1124,9 @@ test "a refusal isn't repeated once the plan or its limits have changed" with sc
     sealed = k4.post(path, "")
     _ = sue.put("/limits", limits_json(70, 20))
     expect sealed.status() == 200 and is_same(k4.post(path, ""), sealed)
+
+    // The revision and the limits are those of k3's refusal again, but now the plan is sealed.
+    expect asks_for_new_key(k3.post(path, ""))
   })
 }
 
