@@ -10,34 +10,14 @@ import server/scenarios {
 }
 import ./limits { Overhang, Percent, Tolerance }
 import ./samples {
-  box, interlocked_stack, plain_carton, sound_stack, stack_of, staggered_stack, uneven_stack,
+  box, interlocked_stack, one_box_at, plain_carton, sound_stack, stack_of, staggered_stack,
+  uneven_stack,
+}
+import ./scenes {
+  add_customer_plan, add_plan, history_of, is_bad_field, is_conflict, limits_json, named_in, person,
+  torn, with_key, with_server, with_terms, with_usual_limits,
 }
 import ./stack { Carton, Stack }
-
-const tokens: List<Text> = [
-  "LOADER_TOKENS=lee:lee-0123456789abcdef,liz:liz-0123456789abcdef",
-  "SUPERVISOR_TOKENS=sue:sue-0123456789abcdef",
-]
-
-fn with_server(scene: fn()) { scenarios.run(main, settings: tokens, scene) }
-
-// Lee and Liz are loaders, and Sue is a supervisor.
-fn person(name: Str) -> TestClient {
-  as_user(name).with_header("authorization", "Bearer {name}-0123456789abcdef")
-}
-
-// Lee adds a plan, and this returns its path.
-fn add_plan(stack: Stack) -> Text {
-  "/plans/{person("lee").post("/plans", json.encode(stack)).text_at("id")}"
-}
-
-fn limits_json(percent: Int, overhang: Int, tolerance: Int = 0) -> Text {
-  json.object()
-    .put("min_support_percent", percent)
-    .put("max_overhang_mm", overhang)
-    .put("height_tolerance_mm", tolerance)
-    .finish()
-}
 
 test "loaders and supervisors can add a plan, and strangers can't" with scenarios {
   with_server(() => {
@@ -348,16 +328,6 @@ fn top_on_overlap(b_x: Int, top_length: Int) -> Stack {
   ])
 }
 
-// Describes the boxes that a refusal names, as in `a["overlap"] top["support"]`.
-fn named_in(refusal: Reply) -> Text {
-  expect refusal.status() == 422
-  List
-    .filled_by(refusal.int_at("at_fault.size"), i => {
-      refusal.text_at("at_fault.{i}.id") + refusal.json_at("at_fault.{i}.faults")
-    })
-    .join(" ")
-}
-
 test "a box that's half in the air is named, though it's on two boxes in one spot" with scenarios {
   with_server(() => {
     (sue, plan) = (person("sue"), add_plan(top_on_overlap(0, 800)))
@@ -482,16 +452,6 @@ test "a bad revision can't slip in while a plan is being sealed" with scenarios 
   })
 }
 
-// Describes a plan's history, as in "lee created 1, liz revised 2".
-fn history_of(plan: Str) -> Text {
-  reply = person("lee").get("{plan}/history?limit=200")
-  List
-    .filled_by(reply.int_at("items.size"), i => {
-      ["by", "action", "revision"].map(field => reply.text_at("items.{i}.{field}")).join(" ")
-    })
-    .join(", ")
-}
-
 test "the history has each revision, refusal and seal" with scenarios {
   with_server(() => {
     (liz, plan, other) = (person("liz"), add_plan(staggered_stack()), add_plan(sound_stack()))
@@ -518,8 +478,6 @@ test "a refused seal that's repeated under its idempotency key is recorded once"
     expect history_of(plan) == "lee created 1, lee refused 1"
   })
 }
-
-const torn = `{"reason":"a box is torn"}`
 
 test "only a supervisor can reopen a plan, and has to say why" with scenarios {
   with_server(() => {
@@ -875,15 +833,6 @@ test "a plan's life agrees with a plain model" (steps: Steps) with scenarios {
   })
 }
 
-// The stack's JSON, with `terms` as its customer limits.
-fn with_terms(stack: Stack, terms: Str) -> Text {
-  json.encode(stack).replace(`"pallet":`, "\"customer_limits\":{terms},\"pallet\":")
-}
-
-fn add_customer_plan(stack: Stack, terms: Str) -> Text {
-  "/plans/{person("lee").post("/plans", with_terms(stack, terms)).text_at("id")}"
-}
-
 test "customer limits are shown as they were given, and belong to their revision" with scenarios {
   terms = each(
     `{}`,
@@ -932,9 +881,6 @@ test "bad customer limits are refused by name, and nothing is stored" with scena
   })
 }
 
-// Box a overhangs by 10 mm, and has 97% support.
-fn overhanging_stack() -> Stack { stack_of([[plain_carton("a", (-10, 0, 400, 400))]]) }
-
 // Box a starts at `x`, and the top box has 80% of its base on it.
 fn shifted_stack(x: Int) -> Stack {
   stack_of([[plain_carton("a", (x, 0, 400, 400))], [plain_carton("top", (x + 80, 0, 400, 400))]])
@@ -945,13 +891,13 @@ test "a plan is held to its customer's overhang limit, revision by revision" wit
     (lee, sue) = (person("lee"), person("sue"))
     (nine, ten) = (`{"max_overhang_mm":9}`, `{"max_overhang_mm":10}`)
     _ = sue.put("/limits", limits_json(70, 20))
-    plan = add_customer_plan(overhanging_stack(), nine)
+    plan = add_customer_plan(one_box_at(-10), nine)
     refusal = lee.post("{plan}/seal", "")
     expect named_in(refusal) == `a["overhang"]` and refusal.json_at("limits") == limits_json(70, 9)
     expect refusal.int_at("at_fault.0.overhang_mm") == 10
     expect refusal.int_at("at_fault.0.support_percent") == 97
 
-    _ = lee.put(plan, with_terms(overhanging_stack(), ten))
+    _ = lee.put(plan, with_terms(one_box_at(-10), ten))
     expect lee.post("{plan}/seal", "").json_at("seal.limits") == limits_json(70, 10)
 
     power_loss()
@@ -964,7 +910,7 @@ test "a plan is held to its customer's overhang limit, revision by revision" wit
     expect events.json_at("items.1.limits") == limits_json(70, 9)
     expect events.json_at("items.3.limits") == limits_json(70, 10)
 
-    bare = json.encode(overhanging_stack())
+    bare = json.encode(one_box_at(-10))
     expect is_conflict(lee.put(plan, bare), "sealed")
     _ = sue.post("{plan}/reopen", torn)
     expect is_conflict(lee.put(plan, bare), "customer_limits_missing")
@@ -1008,7 +954,7 @@ test "a customer's limits affect no other plan, nor the warehouse's limits" with
 test "with empty customer limits, a plan is sealed under the warehouse's" with scenarios {
   with_server(() => {
     _ = person("sue").put("/limits", limits_json(70, 20))
-    sealed = person("lee").post("{add_customer_plan(overhanging_stack(), `{}`)}/seal", "")
+    sealed = person("lee").post("{add_customer_plan(one_box_at(-10), `{}`)}/seal", "")
     expect sealed.json_at("seal.limits") == limits_json(70, 20)
   })
 }
@@ -1034,8 +980,8 @@ test "a seal that races with stricter customer limits goes by the revision that 
     with scenarios {
   with_server(() => {
     _ = person("sue").put("/limits", limits_json(70, 20))
-    (plan, other) = (add_plan(overhanging_stack()), add_plan(overhanging_stack()))
-    strict = with_terms(overhanging_stack(), `{"max_overhang_mm":9}`)
+    (plan, other) = (add_plan(one_box_at(-10)), add_plan(one_box_at(-10)))
+    strict = with_terms(one_box_at(-10), `{"max_overhang_mm":9}`)
     replies = simulate(only: [], () => tasks.map_index(3, i => match i {
       0 => person("lee").post("{plan}/seal", "")
       1 => person("liz").put(plan, strict)
@@ -1050,23 +996,6 @@ test "a seal that races with stricter customer limits goes by the revision that 
 
     expect replies[2].json_at("seal.limits") == limits_json(70, 20)
   })
-}
-
-// Box a is 400 mm square, and starts at `x`.
-fn one_box_at(x: Int) -> Stack { stack_of([[plain_carton("a", (x, 0, 400, 400))]]) }
-
-// A server whose limits are 70%, 20 mm and 0 mm.
-fn with_usual_limits(scene: fn()) {
-  with_server(() => {
-    _ = person("sue").put("/limits", limits_json(70, 20))
-    scene()
-  })
-}
-
-fn with_key(name: Str, key: Str) -> TestClient { person(name).with_header("idempotency-key", key) }
-
-fn is_conflict(reply: Reply, code: Str) -> Bool {
-  reply.status() == 409 and reply.text_at("error") == code
 }
 
 fn asks_for_new_key(reply: Reply) -> Bool {
@@ -1224,24 +1153,20 @@ test "whatever has happened since, a repeat gets its first reply just while that
 
 test "a customer's limits can be dropped on purpose, but not by leaving them out" with scenarios {
   with_usual_limits(() => {
-    (liz, plan) = (person("liz"), add_customer_plan(overhanging_stack(), `{"max_overhang_mm":5}`))
-    bare = json.encode(overhanging_stack())
+    (liz, plan) = (person("liz"), add_customer_plan(one_box_at(-10), `{"max_overhang_mm":5}`))
+    bare = json.encode(one_box_at(-10))
     expect is_conflict(liz.put(plan, bare), "customer_limits_missing")
     expect is_conflict(liz.put("{plan}?revision=7", bare), "stale_revision")
     expect liz.get(plan).int_at("revision") == 1 and history_of(plan) == "lee created 1"
     refusal = liz.post("{plan}/seal", "")
     expect refusal.status() == 422 and refusal.json_at("limits") == limits_json(70, 5)
 
-    expect liz.put(plan, with_terms(overhanging_stack(), `{}`)).int_at("revision") == 2
+    expect liz.put(plan, with_terms(one_box_at(-10), `{}`)).int_at("revision") == 2
     expect liz.put(plan, bare).int_at("revision") == 3
     expect liz.get("{plan}/revisions/3").body == bare
     expect liz.get("{plan}/check").json_at("limits") == limits_json(70, 20)
     expect liz.post("{plan}/seal", "").json_at("seal.limits") == limits_json(70, 20)
   })
-}
-
-fn is_bad_field(reply: Reply, field: Str) -> Bool {
-  reply.status() == 400 and reply.text_at("field") == field
 }
 
 test "a revision that's named in the wrong way is refused, and not ignored" with scenarios {

@@ -46,6 +46,9 @@ pub fn stack_on(length_mm: Length, width_mm: Length, layers: [List<Carton>]) -> 
 
 pub fn stack_of(layers: [List<Carton>]) -> Stack { stack_on(1200, 800, layers) }
 
+// Box a is 400 mm square, and starts at `x`.
+pub fn one_box_at(x: Int) -> Stack { stack_of([[plain_carton("a", (x, 0, 400, 400))]]) }
+
 // This passes under any limits.
 pub fn sound_stack() -> Stack { stack_of([[box("a", 0, 400)], [box("b", 0, 400)]]) }
 
