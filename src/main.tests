@@ -83,7 +83,7 @@ test "a plan that makes no sense is refused, and the reply says where" with scen
       ("\{{pallet},\"layers\":[\{\"boxes\":[]}]}", "layers[0].boxes"),
     ] {
       reply = person("lee").post("/plans", body)
-      expect reply.status() == 400 and reply.text_at("field") == field
+      expect is_bad_field(reply, field)
     }
   })
 }
@@ -161,7 +161,7 @@ test "the tolerance starts at 0, and stays as it is unless a supervisor sends a 
 
     for bad in ["51", "-1", "1.5", "null", `"3"`] {
       reply = sue.put("/limits", limits_json(70, 20, 3).replace(":3", ":{bad}"))
-      expect reply.status() == 400 and reply.text_at("field") == "height_tolerance_mm"
+      expect is_bad_field(reply, "height_tolerance_mm")
     }
 
     expect lee.put("/limits", limits_json(70, 20, 5)).status() == 403
@@ -274,13 +274,13 @@ test "a plan is refused until it's mended, and once it's sealed nobody can chang
     expect lee.get(plan).text_at("status") == "open"
 
     _ = lee.put(plan, json.encode(sound_stack()))
-    expect lee.post("{plan}/seal?revision=1", "").text_at("error") == "stale_revision"
+    expect is_conflict(lee.post("{plan}/seal?revision=1", ""), "stale_revision")
     sealed = lee.post("{plan}/seal?revision=2", "")
     expect sealed.text_at("status") == "sealed" and sealed.text_at("seal.by") == "lee"
 
     for client in [lee, person("sue")] {
       for reply in [client.put(plan, json.encode(sound_stack())), client.post("{plan}/seal", "")] {
-        expect reply.status() == 409 and reply.text_at("error") == "sealed"
+        expect is_conflict(reply, "sealed")
       }
     }
   })
@@ -472,7 +472,7 @@ test "the history has each revision, refusal and seal" with scenarios {
 
 test "a refused seal that's repeated under its idempotency key is recorded once" with scenarios {
   with_server(() => {
-    (lee, plan) = (person("lee").with_header("idempotency-key", "k"), add_plan(staggered_stack()))
+    (lee, plan) = (with_key("lee", "k"), add_plan(staggered_stack()))
     (first, second) = (lee.post("{plan}/seal", ""), lee.post("{plan}/seal", ""))
     expect first.status() == 422 and second.status() == 422 and second.body == first.body
     expect history_of(plan) == "lee created 1, lee refused 1"
@@ -482,7 +482,7 @@ test "a refused seal that's repeated under its idempotency key is recorded once"
 test "only a supervisor can reopen a plan, and has to say why" with scenarios {
   with_server(() => {
     (lee, sue, plan) = (person("lee"), person("sue"), add_plan(sound_stack()))
-    expect sue.post("{plan}/reopen", torn).text_at("error") == "not_sealed"
+    expect is_conflict(sue.post("{plan}/reopen", torn), "not_sealed")
     _ = lee.post("{plan}/seal", "")
     expect lee.post("{plan}/reopen", torn).status() == 403
     expect sue.post("{plan}/reopen", `{"reason":" "}`).status() == 400
@@ -497,7 +497,7 @@ test "only a supervisor can reopen a plan, and has to say why" with scenarios {
 
 // Adds a plan that's sealed, reopened, revised, and sealed again at revision 2.
 fn add_resealed_plan() -> Text {
-  stack = stack_of([[plain_carton("a", (0, 0, 400, 400))]])
+  stack = one_box_at(0)
   (lee, plan) = (person("lee"), add_plan(stack))
   _ = lee.post("{plan}/seal", "")
   _ = person("sue").post("{plan}/reopen", torn)
@@ -511,8 +511,7 @@ const resealed = "lee created 1, lee sealed 1, sue reopened 1, lee revised 2, le
 test "a late reopening doesn't break the seal of a later revision" with scenarios {
   with_server(() => {
     (sue, plan) = (person("sue"), add_resealed_plan())
-    reply = sue.post("{plan}/reopen?revision=1", torn)
-    expect reply.status() == 409 and reply.text_at("error") == "stale_revision"
+    expect is_conflict(sue.post("{plan}/reopen?revision=1", torn), "stale_revision")
     expect sue.get(plan).text_at("status") == "sealed" and history_of(plan) == resealed
   })
 }
@@ -521,8 +520,7 @@ test "a supervisor can reopen the revision that they name, if it's a number" wit
   with_server(() => {
     (sue, plan) = (person("sue"), add_resealed_plan())
     for revision in ["", "abc"] {
-      reply = sue.post("{plan}/reopen?revision={revision}", torn)
-      expect reply.status() == 400 and reply.text_at("field") == "revision"
+      expect is_bad_field(sue.post("{plan}/reopen?revision={revision}", torn), "revision")
     }
 
     for revision in ["2", "1", "abc"] {
@@ -532,8 +530,7 @@ test "a supervisor can reopen the revision that they name, if it's a number" wit
     expect sue.post("{plan}/reopen?revision=2", torn).status() == 200
     expect sue.get(plan).text_at("status") == "open"
 
-    again = sue.post("{plan}/reopen?revision=1", torn)
-    expect again.status() == 409 and again.text_at("error") == "not_sealed"
+    expect is_conflict(sue.post("{plan}/reopen?revision=1", torn), "not_sealed")
     expect history_of(plan) == "{resealed}, sue reopened 2"
   })
 }
@@ -554,12 +551,11 @@ test "a change that names a revision is made to that one, or not at all" with sc
     }
 
     if named.to_int() is none {
-      expect reply.status() == 400 and reply.text_at("field") == "revision"
+      expect is_bad_field(reply, "revision")
     } else if is_sealed != (change is :reopen) {
-      expect reply.status() == 409
-      expect reply.text_at("error") == if is_sealed { "sealed" } else { "not_sealed" }
+      expect is_conflict(reply, if is_sealed { "sealed" } else { "not_sealed" })
     } else if named != "2" {
-      expect reply.status() == 409 and reply.text_at("error") == "stale_revision"
+      expect is_conflict(reply, "stale_revision")
     } else {
       expect reply.status() == 200
     }
@@ -661,9 +657,7 @@ test "whatever fails, an acknowledged seal is kept, and a retry is recorded once
   })
 }
 
-fn seal_once(plan: Str) -> Reply {
-  person("lee").with_header("idempotency-key", plan).post("{plan}/seal", "")
-}
+fn seal_once(plan: Str) -> Reply { with_key("lee", plan).post("{plan}/seal", "") }
 
 test "whatever fails, a reopening and new limits are kept whole, and each is recorded once"
     with scenarios {
@@ -671,8 +665,8 @@ test "whatever fails, a reopening and new limits are kept whole, and each is rec
   with_server(() => {
     (lee, plan) = (person("lee"), add_plan(sound_stack()))
     _ = lee.post("{plan}/seal", "")
-    reopener = person("sue").with_header("idempotency-key", "reopen")
-    setter = person("sue").with_header("idempotency-key", "limits")
+    reopener = with_key("sue", "reopen")
+    setter = with_key("sue", "limits")
     (reopening, setting) = simulate(
       () => tasks.all(
         () => reopener.post("{plan}/reopen", torn),
@@ -872,7 +866,7 @@ test "bad customer limits are refused by name, and nothing is stored" with scena
     ] {
       body = with_terms(sound_stack(), terms)
       for reply in [lee.post("/plans", body), lee.put(plan, body)] {
-        expect reply.status() == 400 and reply.text_at("field") == field
+        expect is_bad_field(reply, field)
       }
     }
 
@@ -887,10 +881,9 @@ fn shifted_stack(x: Int) -> Stack {
 }
 
 test "a plan is held to its customer's overhang limit, revision by revision" with scenarios {
-  with_server(() => {
+  with_usual_limits(() => {
     (lee, sue) = (person("lee"), person("sue"))
     (nine, ten) = (`{"max_overhang_mm":9}`, `{"max_overhang_mm":10}`)
-    _ = sue.put("/limits", limits_json(70, 20))
     plan = add_customer_plan(one_box_at(-10), nine)
     refusal = lee.post("{plan}/seal", "")
     expect named_in(refusal) == `a["overhang"]` and refusal.json_at("limits") == limits_json(70, 9)
@@ -920,8 +913,7 @@ test "a plan is held to its customer's overhang limit, revision by revision" wit
 }
 
 test "a check holds a plan to its customer's support limit" with scenarios {
-  with_server(() => {
-    _ = person("sue").put("/limits", limits_json(70, 20))
+  with_usual_limits(() => {
     (lee, plan) = (person("lee"), add_customer_plan(shifted_stack(0), `{"min_support_percent":81}`))
     report = lee.get("{plan}/check")
     expect report.json_at("passes") == "false" and report.json_at("limits") == limits_json(81, 20)
@@ -952,8 +944,7 @@ test "a customer's limits affect no other plan, nor the warehouse's limits" with
 }
 
 test "with empty customer limits, a plan is sealed under the warehouse's" with scenarios {
-  with_server(() => {
-    _ = person("sue").put("/limits", limits_json(70, 20))
+  with_usual_limits(() => {
     sealed = person("lee").post("{add_customer_plan(one_box_at(-10), `{}`)}/seal", "")
     expect sealed.json_at("seal.limits") == limits_json(70, 20)
   })
@@ -978,8 +969,7 @@ test "a loader can't get past the warehouse's limits by giving laxer ones" with 
 
 test "a seal that races with stricter customer limits goes by the revision that it finds"
     with scenarios {
-  with_server(() => {
-    _ = person("sue").put("/limits", limits_json(70, 20))
+  with_usual_limits(() => {
     (plan, other) = (add_plan(one_box_at(-10)), add_plan(one_box_at(-10)))
     strict = with_terms(one_box_at(-10), `{"max_overhang_mm":9}`)
     replies = simulate(only: [], () => tasks.map_index(3, i => match i {
