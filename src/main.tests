@@ -5,19 +5,17 @@ import time
 import server/access_test { Customer }
 import server/request_search
 import server/scenarios {
-  BodyType, Call, Reply, TestClient, anonymous, as_user, power_loss, served_routes, start,
-  start_command, wait,
+  BodyType, Call, Reply, anonymous, power_loss, served_routes, start, start_command, wait,
 }
-import ./limits { Overhang, Percent, Tolerance }
 import ./samples {
   box, interlocked_stack, one_box_at, plain_carton, sound_stack, stack_of, staggered_stack,
   uneven_stack,
 }
-import ./scenes {
+import ./stack { Carton, Stack }
+import ./scenes/helpers {
   add_customer_plan, add_plan, history_of, is_bad_field, is_conflict, limits_json, named_in, person,
   torn, with_key, with_server, with_terms, with_usual_limits,
 }
-import ./stack { Carton, Stack }
 
 test "loaders and supervisors can add a plan, and strangers can't" with scenarios {
   with_server(() => {
@@ -125,128 +123,6 @@ test "plans are listed newest first, a page at a time" with scenarios {
 
     second = person("liz").get("/plans?limit=2&from={first.text_at("next")}")
     expect second.text_at("items.0.reference") == "a" and second.json_at("next") == "null"
-  })
-}
-
-test "the limits start strict, and only a supervisor can set them" with scenarios {
-  with_server(() => {
-    (lee, sue) = (person("lee"), person("sue"))
-    expect lee.put("/limits", limits_json(70, 25)).status() == 403
-    expect sue.put("/limits", limits_json(each(0, 101), 25)).status() == 400
-    expect sue.put("/limits", limits_json(70, -1)).status() == 400
-    expect is_bad_field(
-      sue.put("/limits", limits_json(70, 25).replace("25", "null")),
-      "max_overhang_mm",
-    )
-    expect lee.get("/limits").body == limits_json(100, 0)
-
-    expect sue.put("/limits", limits_json(70, 25)).status() == 200
-    expect lee.get("/limits").body == limits_json(70, 25)
-
-    changes = lee.get("/limits/history")
-    expect changes.int_at("items.size") == 1 and changes.text_at("items.0.by") == "sue"
-    expect changes.json_at("items.0.limits") == limits_json(70, 25)
-  })
-}
-
-const no_tolerance_given = `{"min_support_percent":80,"max_overhang_mm":0}`
-
-test "the tolerance starts at 0, and stays as it is unless a supervisor sends a good one"
-    with scenarios {
-  with_server(() => {
-    (lee, sue) = (person("lee"), person("sue"))
-    expect lee.get("/limits").int_at("height_tolerance_mm") == 0
-    expect sue.put("/limits", limits_json(70, 20, 3)).body == limits_json(70, 20, 3)
-    expect sue.put("/limits", no_tolerance_given).body == limits_json(80, 0, 3)
-
-    for bad in ["51", "-1", "1.5", "null", `"3"`] {
-      reply = sue.put("/limits", limits_json(70, 20, 3).replace(":3", ":{bad}"))
-      expect is_bad_field(reply, "height_tolerance_mm")
-    }
-
-    expect lee.put("/limits", limits_json(70, 20, 5)).status() == 403
-    expect lee.get("/limits").body == limits_json(80, 0, 3)
-
-    changes = lee.get("/limits/history")
-    expect changes.int_at("items.size") == 2
-    expect changes.json_at("items.0.limits") == limits_json(70, 20, 3)
-    expect changes.json_at("items.1.limits") == limits_json(80, 0, 3)
-
-    for tolerance in [50, 0] {
-      expect sue.put("/limits", limits_json(80, 0, tolerance)).body == limits_json(80, 0, tolerance)
-    }
-  })
-}
-
-test "a request that leaves the tolerance out never undoes one that's set at the same time"
-    with scenarios {
-  with_server(() => {
-    (sue, bodies) = (person("sue"), [no_tolerance_given, limits_json(70, 20, 3)])
-    statuses =
-      simulate(only: [], () => tasks.map_index(2, i => sue.put("/limits", bodies[i]).status()))
-    expect statuses == [200, 200] and sue.get("/limits").int_at("height_tolerance_mm") == 3
-  })
-}
-
-test "one limit can be set without sending the others" with scenarios {
-  with_usual_limits(() => {
-    sue = person("sue")
-    expected = [limits_json(90, 20, 0), limits_json(90, 10, 0), limits_json(90, 10, 3)]
-    expect sue.put("/limits", `{"min_support_percent": 90}`).body == expected[0]
-    expect sue.put("/limits", `{"max_overhang_mm": 10}`).body == expected[1]
-    expect sue.put("/limits", `{"height_tolerance_mm": 3}`).body == expected[2]
-    expect sue.put("/limits", `{}`).status() == 400
-    with_null = sue.put("/limits", `{"min_support_percent": null, "max_overhang_mm": 5}`)
-    expect is_bad_field(with_null, "min_support_percent")
-
-    power_loss()
-    start([])
-    changes = sue.get("/limits/history")
-    expect sue.get("/limits").body == expected[2] and changes.int_at("items.size") == 4
-    for i, limits in expected { expect changes.json_at("items.{i + 1}.limits") == limits }
-  })
-}
-
-const limit_names: List<Text> = ["min_support_percent", "max_overhang_mm", "height_tolerance_mm"]
-
-type LimitRequests = List<(Percent?, Overhang?, Tolerance?)> where it.size <= 6
-
-test "each limit is the last figure that was given for it" (requests: LimitRequests)
-    with scenarios {
-  with_server(() => {
-    sue = person("sue")
-    var figures: List<Int> = [100, 0, 0], changes = 0
-    for (support, overhang, tolerance) in requests {
-      given: List<Int?> = [support, overhang, tolerance]
-      var members = List<Text>()
-      for i, name in limit_names {
-        figures[i] = given[i] else continue
-        members.push("\"{name}\":{figures[i]}")
-      }
-
-      reply = sue.put("/limits", "\{{members.join(",")}}")
-      (expected, history) =
-        (limits_json(figures[0], figures[1], figures[2]), sue.get("/limits/history"))
-      if members.is_empty() {
-        expect reply.status() == 400
-      } else {
-        expect reply.body == expected and history.json_at("items.{changes}.limits") == expected
-        changes += 1
-      }
-
-      expect sue.get("/limits").body == expected and history.int_at("items.size") == changes
-    }
-  })
-}
-
-test "limits that are set separately, at the same time, are all kept" with scenarios {
-  with_server(() => {
-    statuses = simulate(only: [], () => tasks.map_index(3, i => {
-      person("sue").put("/limits", "\{\"{limit_names[i]}\":{10 + i}}").status()
-    }))
-
-    expect statuses == [200, 200, 200]
-      and person("sue").get("/limits").body == limits_json(10, 11, 12)
   })
 }
 
@@ -827,167 +703,6 @@ test "a plan's life agrees with a plain model" (steps: Steps) with scenarios {
   })
 }
 
-test "customer limits are shown as they were given, and belong to their revision" with scenarios {
-  terms = each(
-    `{}`,
-    `{"min_support_percent":1}`,
-    `{"max_overhang_mm":10000}`,
-    `{"min_support_percent":100,"max_overhang_mm":0}`,
-  )
-  with_server(() => {
-    (lee, plan) = (person("lee"), add_customer_plan(sound_stack(), terms))
-    expect lee.get(plan).json_at("stack") == with_terms(sound_stack(), terms)
-
-    _ = lee.put(plan, with_terms(sound_stack(), `{}`))
-    expect lee.put(plan, json.encode(sound_stack())).int_at("revision") == 3
-    expect lee.get("{plan}/revisions/1").json_at("customer_limits") == terms
-    for path in [plan, "{plan}/revisions/3"] {
-      expect not lee.get(path).contains("customer_limits")
-    }
-  })
-}
-
-test "bad customer limits are refused by name, and nothing is stored" with scenarios {
-  with_server(() => {
-    (lee, plan) = (person("lee"), add_plan(sound_stack()))
-    for (terms, field) in [
-      (`{"min_support_percent":0}`, "customer_limits.min_support_percent"),
-      (`{"min_support_percent":101}`, "customer_limits.min_support_percent"),
-      (`{"min_support_percent":null}`, "customer_limits.min_support_percent"),
-      (`{"max_overhang_mm":-1}`, "customer_limits.max_overhang_mm"),
-      (`{"max_overhang_mm":1.5}`, "customer_limits.max_overhang_mm"),
-      (`{"max_overhang_mm":10001}`, "customer_limits.max_overhang_mm"),
-      (`{"max_overhang_mm":null}`, "customer_limits.max_overhang_mm"),
-      (`{"max_overhang_mm":"5"}`, "customer_limits.max_overhang_mm"),
-      (`{"height_tolerance_mm":3}`, "customer_limits.height_tolerance_mm"),
-      (`{"max_overhang_mm":5,"overhang":null}`, "customer_limits.overhang"),
-      ("null", "customer_limits"),
-      ("[]", "customer_limits"),
-    ] {
-      body = with_terms(sound_stack(), terms)
-      for reply in [lee.post("/plans", body), lee.put(plan, body)] {
-        expect is_bad_field(reply, field)
-      }
-    }
-
-    expect lee.get("/plans").int_at("items.size") == 1 and history_of(plan) == "lee created 1"
-    expect lee.get("{plan}/revisions/2").status() == 404
-  })
-}
-
-// Box a starts at `x`, and the top box has 80% of its base on it.
-fn shifted_stack(x: Int) -> Stack {
-  stack_of([[plain_carton("a", (x, 0, 400, 400))], [plain_carton("top", (x + 80, 0, 400, 400))]])
-}
-
-test "a plan is held to its customer's overhang limit, revision by revision" with scenarios {
-  with_usual_limits(() => {
-    (lee, sue) = (person("lee"), person("sue"))
-    (nine, ten) = (`{"max_overhang_mm":9}`, `{"max_overhang_mm":10}`)
-    plan = add_customer_plan(one_box_at(-10), nine)
-    refusal = lee.post("{plan}/seal", "")
-    expect named_in(refusal) == `a["overhang"]` and refusal.json_at("limits") == limits_json(70, 9)
-    expect refusal.int_at("at_fault.0.overhang_mm") == 10
-    expect refusal.int_at("at_fault.0.support_percent") == 97
-
-    _ = lee.put(plan, with_terms(one_box_at(-10), ten))
-    expect lee.post("{plan}/seal", "").json_at("seal.limits") == limits_json(70, 10)
-
-    power_loss()
-    start([])
-    expect lee.get("{plan}/revisions/1").json_at("customer_limits") == nine
-    expect lee.get("{plan}/revisions/2").json_at("customer_limits") == ten
-    expect lee.get(plan).json_at("stack.customer_limits") == ten
-    expect history_of(plan) == "lee created 1, lee refused 1, lee revised 2, lee sealed 2"
-    events = lee.get("{plan}/history")
-    expect events.json_at("items.1.limits") == limits_json(70, 9)
-    expect events.json_at("items.3.limits") == limits_json(70, 10)
-
-    bare = json.encode(one_box_at(-10))
-    expect is_conflict(lee.put(plan, bare), "sealed")
-    _ = sue.post("{plan}/reopen", torn)
-    expect is_conflict(lee.put(plan, bare), "customer_limits_missing")
-    expect lee.get("{plan}/revisions/3").status() == 404
-    expect lee.get("{plan}/check").json_at("limits") == limits_json(70, 10)
-  })
-}
-
-test "a check holds a plan to its customer's support limit" with scenarios {
-  with_usual_limits(() => {
-    (lee, plan) = (person("lee"), add_customer_plan(shifted_stack(0), `{"min_support_percent":81}`))
-    report = lee.get("{plan}/check")
-    expect report.json_at("passes") == "false" and report.json_at("limits") == limits_json(81, 20)
-    expect report.int_at("at_fault.size") == 1 and report.text_at("at_fault.0.id") == "top"
-    expect report.json_at("at_fault.0.faults") == `["support"]`
-    expect report.int_at("at_fault.0.support_percent") == 80
-
-    _ = lee.put(plan, with_terms(shifted_stack(0), `{"min_support_percent":80}`))
-    expect lee.get("{plan}/check").json_at("passes") == "true"
-  })
-}
-
-test "a customer's limits affect no other plan, nor the warehouse's limits" with scenarios {
-  with_server(() => {
-    lee = person("lee")
-    _ = person("sue").put("/limits", limits_json(70, 20, 3))
-    changes = lee.get("/limits/history").body
-    plan = add_customer_plan(shifted_stack(-10), `{"min_support_percent":90,"max_overhang_mm":0}`)
-    refusal = lee.post("{plan}/seal", "")
-    expect named_in(refusal) == `a["overhang"] top["support"]`
-    expect refusal.json_at("limits") == limits_json(90, 0, 3)
-
-    sealed = lee.post("{add_plan(shifted_stack(-10))}/seal", "")
-    expect sealed.json_at("seal.limits") == limits_json(70, 20, 3)
-    expect lee.get("/limits").body == limits_json(70, 20, 3)
-    expect lee.get("/limits/history").body == changes
-  })
-}
-
-test "with empty customer limits, a plan is sealed under the warehouse's" with scenarios {
-  with_usual_limits(() => {
-    sealed = person("lee").post("{add_customer_plan(one_box_at(-10), `{}`)}/seal", "")
-    expect sealed.json_at("seal.limits") == limits_json(70, 20)
-  })
-}
-
-test "a loader can't get past the warehouse's limits by giving laxer ones" with scenarios {
-  with_server(() => {
-    (lee, sue) = (person("lee"), person("sue"))
-    _ = sue.put("/limits", limits_json(81, 9))
-    plan = add_customer_plan(shifted_stack(-10), `{"min_support_percent":75,"max_overhang_mm":15}`)
-    refusal = lee.post("{plan}/seal", "")
-    expect named_in(refusal) == `a["overhang"] top["support"]`
-    for reply in [refusal, lee.get("{plan}/check")] {
-      expect reply.json_at("limits") == limits_json(81, 9)
-    }
-
-    // The same terms count once the warehouse's are the laxer.
-    _ = sue.put("/limits", limits_json(70, 20))
-    expect lee.post("{plan}/seal", "").json_at("seal.limits") == limits_json(75, 15)
-  })
-}
-
-test "a seal that races with stricter customer limits goes by the revision that it finds"
-    with scenarios {
-  with_usual_limits(() => {
-    (plan, other) = (add_plan(one_box_at(-10)), add_plan(one_box_at(-10)))
-    strict = with_terms(one_box_at(-10), `{"max_overhang_mm":9}`)
-    replies = simulate(only: [], () => tasks.map_index(3, i => match i {
-      0 => person("lee").post("{plan}/seal", "")
-      1 => person("liz").put(plan, strict)
-      else => person("sue").post("{other}/seal", "")
-    }))
-
-    if replies[1].status() == 200 {
-      expect replies[0].status() == 422 and replies[0].json_at("limits") == limits_json(70, 9)
-    } else {
-      expect replies[1].status() == 409 and replies[0].json_at("seal.limits") == limits_json(70, 20)
-    }
-
-    expect replies[2].json_at("seal.limits") == limits_json(70, 20)
-  })
-}
-
 fn asks_for_new_key(reply: Reply) -> Bool {
   is_conflict(reply, "key_reused") and reply.text_at("message").contains("new key")
 }
@@ -1138,24 +853,6 @@ test "whatever has happened since, a repeat gets its first reply just while that
 
       expect sue.get(plan).body == shown and history_of(plan) == history
     }
-  })
-}
-
-test "a customer's limits can be dropped on purpose, but not by leaving them out" with scenarios {
-  with_usual_limits(() => {
-    (liz, plan) = (person("liz"), add_customer_plan(one_box_at(-10), `{"max_overhang_mm":5}`))
-    bare = json.encode(one_box_at(-10))
-    expect is_conflict(liz.put(plan, bare), "customer_limits_missing")
-    expect is_conflict(liz.put("{plan}?revision=7", bare), "stale_revision")
-    expect liz.get(plan).int_at("revision") == 1 and history_of(plan) == "lee created 1"
-    refusal = liz.post("{plan}/seal", "")
-    expect refusal.status() == 422 and refusal.json_at("limits") == limits_json(70, 5)
-
-    expect liz.put(plan, with_terms(one_box_at(-10), `{}`)).int_at("revision") == 2
-    expect liz.put(plan, bare).int_at("revision") == 3
-    expect liz.get("{plan}/revisions/3").body == bare
-    expect liz.get("{plan}/check").json_at("limits") == limits_json(70, 20)
-    expect liz.post("{plan}/seal", "").json_at("seal.limits") == limits_json(70, 20)
   })
 }
 

@@ -1,8 +1,8 @@
 // Helpers for the scenes, which run the real server on a simulated network, disk and clock.
 import json
 import server/scenarios { Reply, TestClient, as_user }
-import ./main
-import ./stack { Stack }
+import ../main
+import ../stack { Stack }
 
 const tokens: List<Text> = [
   "LOADER_TOKENS=lee:lee-0123456789abcdef,liz:liz-0123456789abcdef",
