@@ -1,4 +1,4 @@
-import ./samples { box, stack_of }
+import ./samples { box_in_row, stack_of }
 import ./stack { Carton }
 
 const kg: i128 = 1_000_000_000_000_000
@@ -15,25 +15,31 @@ test divide {
 }
 
 test "a box bears all the boxes above it, but not itself" {
-  expect loads([[box("a", 0, 100)], [box("b", 0, 100)], [box("c", 0, 100)]])
+  expect loads([[box_in_row("a", 0, 100)], [box_in_row("b", 0, 100)], [box_in_row("c", 0, 100)]])
     == [20 * kg, 10 * kg, 0]
 }
 
 test "a box divides its weight and its burden by contact area" {
-  base: List<Carton> = [box("a", 0, 100), box("b", 100, 300)]
-  expect loads([base, [box("c", 0, 400)], [box("d", 0, 50)]]) == [5 * kg, 15 * kg, 10 * kg, 0]
+  base: List<Carton> = [box_in_row("a", 0, 100), box_in_row("b", 100, 300)]
+  expect loads([base, [box_in_row("c", 0, 400)], [box_in_row("d", 0, 50)]])
+    == [5 * kg, 15 * kg, 10 * kg, 0]
 }
 
 test "the part of a box that rests on nothing still weighs on what holds it up" {
-  expect loads([[box("a", 0, 100)], [box("b", 0, 400)]]) == [10 * kg, 0]
+  expect loads([[box_in_row("a", 0, 100)], [box_in_row("b", 0, 400)]]) == [10 * kg, 0]
 }
 
 test "weight that takes three ways down is counted once where they meet" {
-  middle: List<Carton> = [box("b", 0, 100), box("c", 100, 100), box("d", 200, 100)]
-  expect loads([[box("a", 0, 300)], middle, [box("e", 0, 300)]])[0] == 40 * kg
+  middle: List<Carton> = [
+    box_in_row("b", 0, 100),
+    box_in_row("c", 100, 100),
+    box_in_row("d", 200, 100),
+  ]
+  expect loads([[box_in_row("a", 0, 300)], middle, [box_in_row("e", 0, 300)]])[0] == 40 * kg
 }
 
 test "a box that's too short to be touched bears nothing" {
-  short = Carton { ..box("short", 100, 100), height_mm: 99 }
-  expect loads([[box("tall", 0, 100), short], [box("top", 0, 200)]]) == [10 * kg, 0, 0]
+  short = Carton { ..box_in_row("short", 100, 100), height_mm: 99 }
+  expect loads([[box_in_row("tall", 0, 100), short], [box_in_row("top", 0, 200)]])
+    == [10 * kg, 0, 0]
 }

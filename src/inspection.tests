@@ -1,4 +1,4 @@
-import ./samples { box, carton, plain_carton, sound_stack, stack_of, stack_on }
+import ./samples { box_at, box_in_row, box_with_weights, sound_stack, stack_of, stack_on }
 import ./stack { Capacity, Carton, Length }
 
 const usual = Limits { min_support_percent: 70, max_overhang_mm: 20 }
@@ -15,35 +15,41 @@ test "a sound stack passes the strictest limits" {
 }
 
 test "support at the limit passes, and a hair less doesn't" {
-  expect faults_in([[box("a", 0, 700)], [box("b", 0, 1000)]]) == ""
-  expect faults_in([[box("a", 0, 699)], [box("b", 0, 1000)]]) == "b:support"
+  expect faults_in([[box_in_row("a", 0, 700)], [box_in_row("b", 0, 1000)]]) == ""
+  expect faults_in([[box_in_row("a", 0, 699)], [box_in_row("b", 0, 1000)]]) == "b:support"
 }
 
 test "support from several boxes adds up" {
-  expect faults_in([[box("a", 0, 350), box("b", 650, 350)], [box("c", 0, 1000)]]) == ""
+  expect faults_in([
+    [box_in_row("a", 0, 350), box_in_row("b", 650, 350)],
+    [box_in_row("c", 0, 1000)],
+  ]) == ""
 }
 
 test "overhang at the limit passes, and a millimetre more doesn't" {
-  expect faults_in([[box("a", -20, 400), box("b", 821, 400)]]) == "b:overhang"
+  expect faults_in([[box_in_row("a", -20, 400), box_in_row("b", 821, 400)]]) == "b:overhang"
 }
 
 test "overhang is measured from the pallet, so layers can't creep outward" {
-  expect faults_in([[box("a", -15, 400)], [box("b", -30, 400)]]) == "b:overhang"
+  expect faults_in([[box_in_row("a", -15, 400)], [box_in_row("b", -30, 400)]]) == "b:overhang"
 }
 
 test "boxes that overlap are both named, so they can't pass for twice the support" {
-  layers: List<List<Carton>> = [[box("a", 0, 400), box("b", 0, 400)], [box("c", 0, 800)]]
+  layers: List<List<Carton>> = [
+    [box_in_row("a", 0, 400), box_in_row("b", 0, 400)],
+    [box_in_row("c", 0, 800)],
+  ]
   expect faults_in(layers) == "a:overlap b:overlap c:support"
   expect inspect(stack_of(layers), usual).map(finding => finding.overlaps else "") == ["b", "a", ""]
 }
 
 test "a patch that three boxes share counts once for support, and for each of them for load" {
   base: List<Carton> = [
-    plain_carton("a", (0, 0, 400, 400)),
-    plain_carton("b", (200, 0, 400, 400)),
-    plain_carton("c", (100, 200, 400, 400)),
+    box_at("a", (0, 0, 400, 400)),
+    box_at("b", (200, 0, 400, 400)),
+    box_at("c", (100, 200, 400, 400)),
   ]
-  top = carton("top", (0, 0, 600, 600), 12_000, 1_000_000)
+  top = box_with_weights("top", (0, 0, 600, 600), 12_000, 1_000_000)
   findings =
     inspect(stack_of([base, [top]]), Limits { min_support_percent: 89, max_overhang_mm: 0 })
   expect findings[3].support_percent == 88 and findings[3].faults == [:support]
@@ -51,8 +57,8 @@ test "a patch that three boxes share counts once for support, and for each of th
 }
 
 test "each of 500 boxes on 500 that overlap has its true support" {
-  base = List.filled_by(500, i => plain_carton("low {i}", (10 * i, 10 * i, 2_000, 2_000)))
-  tops = List.filled_by(500, i => plain_carton("top {i}", (0, 0, 7_000, 7_000)))
+  base = List.filled_by(500, i => box_at("low {i}", (10 * i, 10 * i, 2_000, 2_000)))
+  tops = List.filled_by(500, i => box_at("top {i}", (0, 0, 7_000, 7_000)))
   findings = inspect(stack_on(10_000, 10_000, [base, tops]), usual)
   for low in findings[..500] { expect low.load_g == 10_000 }
   for top in findings[500..] {
@@ -61,33 +67,36 @@ test "each of 500 boxes on 500 that overlap has its true support" {
 }
 
 test "a box is named for each of its faults" {
-  expect faults_in([[box("a", -300, 400)], [box("b", 500, 100)]])
+  expect faults_in([[box_in_row("a", -300, 400)], [box_in_row("b", 500, 100)]])
     == "a:support a:overhang b:support"
 }
 
 fn bearing(max_load_g: Capacity, carton: Carton) -> Carton { Carton { ..carton, max_load_g } }
 
 test "a load at a box's limit passes, and a gram more doesn't" {
-  (b, c) = (box("b", 0, 100), bearing(0, box("c", 0, 100)))
-  expect faults_in([[bearing(20_000, box("a", 0, 100))], [b], [c]]) == ""
-  expect faults_in([[bearing(19_999, box("a", 0, 100))], [b], [c]]) == "a:crush"
+  (b, c) = (box_in_row("b", 0, 100), bearing(0, box_in_row("c", 0, 100)))
+  expect faults_in([[bearing(20_000, box_in_row("a", 0, 100))], [b], [c]]) == ""
+  expect faults_in([[bearing(19_999, box_in_row("a", 0, 100))], [b], [c]]) == "a:crush"
 }
 
 test "a third of a gram too much is still too much" {
-  base: List<Carton> = [bearing(3_333, box("a", 0, 100)), bearing(6_667, box("b", 100, 200))]
-  expect faults_in([base, [box("c", 0, 300)]]) == "a:crush"
+  base: List<Carton> = [
+    bearing(3_333, box_in_row("a", 0, 100)),
+    bearing(6_667, box_in_row("b", 100, 200)),
+  ]
+  expect faults_in([base, [box_in_row("c", 0, 300)]]) == "a:crush"
 }
 
 test "in a brick pattern, a third and two thirds make exactly one box's weight" {
-  base = List.filled_by(3, i => bearing(10_000, box("low {i}", i * 300, 300)))
-  expect faults_in([base, [box("a", 100, 300), box("b", 400, 300)]]) == ""
+  base = List.filled_by(3, i => bearing(10_000, box_in_row("low {i}", i * 300, 300)))
+  expect faults_in([base, [box_in_row("a", 100, 300), box_in_row("b", 400, 300)]]) == ""
 }
 
 // The lid is 500 mm up, on the tall box, and reaches 100 mm out over the low one.
 fn lid_over_low_box(low_height: Length) -> List<List<Carton>> {
   [
-    [Carton { ..box("tall", 0, 400), height_mm: 500 }, box("short", 400, 400)],
-    [box("lid", 0, 500), Carton { ..box("low", 400, 400), height_mm: low_height }],
+    [Carton { ..box_in_row("tall", 0, 400), height_mm: 500 }, box_in_row("short", 400, 400)],
+    [box_in_row("lid", 0, 500), Carton { ..box_in_row("low", 400, 400), height_mm: low_height }],
   ]
 }
 

@@ -2,7 +2,7 @@
 import random
 import ./inspection { Finding, at_fault, inspect, passes }
 import ./limits { strictest }
-import ./samples { carton, interlocked_stack, stack_on }
+import ./samples { box_with_weights, interlocked_stack, stack_on }
 import ./stack { Carton, Layer, Length, Stack }
 
 // Describes the boxes at fault, as in "p crush 334, q crush 668".
@@ -36,18 +36,18 @@ test "each carton of a tall interlocked stack carries one carton for each layer 
 }
 
 test "a box that's over by a third of a gram is named, and one that's under by a third isn't" {
-  p = carton("p", (0, 0, 100, 300), 10_000, 333)
-  q = carton("q", (100, 0, 200, 300), 10_000, 667)
-  t = carton("t", (0, 0, 300, 300), 1_000, 0)
+  p = box_with_weights("p", (0, 0, 100, 300), 10_000, 333)
+  q = box_with_weights("q", (100, 0, 200, 300), 10_000, 667)
+  t = box_with_weights("t", (0, 0, 300, 300), 1_000, 0)
   findings = inspect(stack_on(1200, 1000, [[p, q], [t]]), strictest)
   expect findings.map(it => it.load_g) == [334, 667, 0]
   expect blamed(findings) == "p crush 334"
 }
 
 test "a hundredth of a gram crushes a box that can bear nothing" {
-  p = carton("p", (0, 0, 10, 300), 10_000, 0)
-  q = carton("q", (10, 0, 990, 300), 10_000, 1)
-  t = carton("t", (0, 0, 1000, 300), 1, 0)
+  p = box_with_weights("p", (0, 0, 10, 300), 10_000, 0)
+  q = box_with_weights("q", (10, 0, 990, 300), 10_000, 1)
+  t = box_with_weights("t", (0, 0, 1000, 300), 1, 0)
   findings = inspect(stack_on(1200, 1000, [[p, q], [t]]), strictest)
   expect findings.map(it => it.load_g) == [1, 1, 0]
   expect blamed(findings) == "p crush 1"
@@ -56,15 +56,15 @@ test "a hundredth of a gram crushes a box that can bear nothing" {
 // Box p has 10 slats of 1 g, which carry a 999th of the 1,000 g that lies across all the slats. So
 // its load is 11.001001 g.
 test "a milligram too much is found, though it's spread over 2,000 contacts" {
-  p = carton("p", (0, 0, 10, 200), 1, 11)
-  q = carton("q", (10, 0, 9_980, 200), 1, 2_000)
+  p = box_with_weights("p", (0, 0, 10, 200), 1, 11)
+  q = box_with_weights("q", (10, 0, 9_980, 200), 1, 2_000)
   var slats = List<Carton>()
   for i in 0..10 {
-    slats.push(carton("on p {i}", (i, 0, 1, 200), 1, 2_000))
-    slats.push(carton("on q {i}", (10 + 998 * i, 0, 998, 200), 1, 2_000))
+    slats.push(box_with_weights("on p {i}", (i, 0, 1, 200), 1, 2_000))
+    slats.push(box_with_weights("on q {i}", (10 + 998 * i, 0, 998, 200), 1, 2_000))
   }
 
-  across = List.filled_by(200, i => carton("across {i}", (0, i, 9_990, 1), 5, 0))
+  across = List.filled_by(200, i => box_with_weights("across {i}", (0, i, 9_990, 1), 5, 0))
   expect blamed(inspect(stack_on(9_990, 200, [[p, q], slats, across]), strictest)) == "p crush 12"
 }
 
@@ -99,7 +99,7 @@ test "like cartons in any pattern pass at their rating, and not a gram past it" 
     var boxes = List<Carton>()
     for number, base in random_pattern(edit rng, count, side) {
       (id, is_weak) = ("{layer}.{number}", load_g > 0 and rng.below(10) == 0)
-      boxes.push(carton(id, base, weight_g, if is_weak { load_g - 1 } else { load_g }))
+      boxes.push(box_with_weights(id, base, weight_g, if is_weak { load_g - 1 } else { load_g }))
       loads.push(load_g)
       if is_weak { weak.push("{id} crush {load_g}") }
     }

@@ -3,7 +3,7 @@ import json
 import server/access_test { Customer }
 import server/request_search
 import server/scenarios { power_loss, start }
-import ./samples { box, sound_stack, stack_of, staggered_stack }
+import ./samples { box_in_row, sound_stack, stack_of, staggered_stack }
 import ./scenes/helpers {
   add_customer_plan, add_plan, history_of, is_conflict, limits_json, person, torn, with_server,
   with_terms,
@@ -93,7 +93,7 @@ test "a plan's life agrees with a plain model" (steps: Steps) with scenarios {
 // The access test and the request search find each route by themselves.
 fn set_up_warehouse(name: Str) -> Customer {
   (sue, lee) = (person("sue"), person("lee"))
-  sealed = add_plan(stack_of([[box("box of {name}", 0, 400)]]))
+  sealed = add_plan(stack_of([[box_in_row("box of {name}", 0, 400)]]))
   _ = lee.post("{sealed}/seal", "")
   _ = sue.post("{sealed}/reopen", torn)
   _ = lee.post("{sealed}/seal", "")

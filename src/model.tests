@@ -225,5 +225,5 @@ test "the inspection agrees with the model however two boxes of a layer are stag
 }
 
 fn small_box(id: Label, x: Position, length: Length, height_mm: Length) -> Carton {
-  Carton { ..samples.box(id, x, length), width_mm: 1, height_mm }
+  Carton { ..samples.box_in_row(id, x, length), width_mm: 1, height_mm }
 }

@@ -2,7 +2,7 @@
 // would notice if a rule were weakened or removed.
 import ./access { loader_role }
 import ./limits { CustomerLimits, Percent }
-import ./samples { box, sound_stack, stack_of, staggered_stack }
+import ./samples { box_in_row, sound_stack, stack_of, staggered_stack }
 
 // Returns the name of the rule that refuses this edit, or "" if none does.
 fn broken_rule(before: State, role: Int, make_edit: fn(edit State)) -> Text {
@@ -22,7 +22,7 @@ fn with_plan(stack: Stack) -> State {
 
 test "a saved revision never changes" {
   before = with_plan(sound_stack())
-  other = stack_of([[box("c", 0, 100)]])
+  other = stack_of([[box_in_row("c", 0, 100)]])
   rule = "a saved revision never changes"
   expect broken_rule(before, supervisor_role, state => state.stacks.put(("p", 1), other)) == rule
   expect broken_rule(before, supervisor_role, state => state.stacks.remove(("p", 1))) == rule
@@ -322,7 +322,10 @@ test "a plan can't go back to an earlier revision" {
 
 test "a refusal has to name just the boxes at fault" {
   // The floor box is sound, and each of the others has too little support.
-  stack = stack_of([[box("floor", 0, 400)], [box("a", -300, 400), box("b", 300, 400)]])
+  stack = stack_of([
+    [box_in_row("floor", 0, 400)],
+    [box_in_row("a", -300, 400), box_in_row("b", 300, 400)],
+  ])
   [floor, a, b] = inspection.inspect(stack, strictest) else panic("there are three boxes")
   expect is_earned_refusal([a, b], stack, strictest)
   expect not is_earned_refusal([a], stack, strictest)

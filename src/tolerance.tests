@@ -2,7 +2,9 @@
 import random
 import ./inspection { Finding, at_fault, inspect, passes }
 import ./limits { Limits, Percent, Tolerance }
-import ./samples { carton, interlocked_stack, low_carton, plain_carton, stack_of, uneven_stack }
+import ./samples {
+  box_at, box_with_height, box_with_weights, interlocked_stack, stack_of, uneven_stack,
+}
 import ./stack { Carton, Layer, Stack }
 
 fn checked(stack: Stack, tolerance: Tolerance, support: Percent = 100) -> List<Finding> {
@@ -34,11 +36,11 @@ test "a gap of exactly the tolerance counts, and a millimetre more doesn't" {
 test "each gap is measured from the base, and its size doesn't affect a share" {
   stack = stack_of([
     [
-      plain_carton("a", (0, 0, 400, 400)),
-      low_carton("b", (400, 0, 400, 400), 197),
-      low_carton("c", (800, 0, 400, 400), 194),
+      box_at("a", (0, 0, 400, 400)),
+      box_with_height("b", (400, 0, 400, 400), 197),
+      box_with_height("c", (800, 0, 400, 400), 194),
     ],
-    [carton("top", (0, 0, 1200, 400), 12_000, 1_000_000)],
+    [box_with_weights("top", (0, 0, 1200, 400), 12_000, 1_000_000)],
   ])
 
   strict = checked(stack, 3)
@@ -51,9 +53,9 @@ test "each gap is measured from the base, and its size doesn't affect a share" {
 
 fn padded(pad_length: Int) -> Stack {
   stack_of([
-    [plain_carton("a", (0, 0, 800, 400))],
-    [Carton { ..low_carton("pad", (0, 0, pad_length, 400), 2), weight_g: 100 }],
-    [carton("top", (0, 0, 800, 400), 8_000, 1_000_000)],
+    [box_at("a", (0, 0, 800, 400))],
+    [Carton { ..box_with_height("pad", (0, 0, pad_length, 400), 2), weight_g: 100 }],
+    [box_with_weights("top", (0, 0, 800, 400), 8_000, 1_000_000)],
   ])
 }
 
@@ -67,7 +69,7 @@ test "a pad hides what's under it, and passes its share on down" {
 }
 
 test "the deck doesn't hold up a later box, however near it is" {
-  (pad, top) = (low_carton("pad", (0, 0, 200, 400), 2), plain_carton("top", (0, 0, 800, 400)))
+  (pad, top) = (box_with_height("pad", (0, 0, 200, 400), 2), box_at("top", (0, 0, 800, 400)))
   findings = checked(stack_of([[pad], [top]]), 3)
   expect faults(findings) == "top:support" and loads(findings) == [10_000, 0]
   expect findings[1].support_percent == 25 and findings[1].gap_mm == 0
@@ -75,10 +77,10 @@ test "the deck doesn't hold up a later box, however near it is" {
 
 test "a box gets no support from one of its own layer, until it's listed in a later one" {
   base: List<Carton> = [
-    plain_carton("a", (0, 0, 400, 400)),
-    low_carton("b", (400, 0, 400, 400), 100),
+    box_at("a", (0, 0, 400, 400)),
+    box_with_height("b", (400, 0, 400, 400), 100),
   ]
-  (c, d) = (low_carton("c", (400, 0, 400, 400), 97), plain_carton("d", (0, 0, 500, 400)))
+  (c, d) = (box_with_height("c", (400, 0, 400, 400), 97), box_at("d", (0, 0, 500, 400)))
   expect passes(checked(stack_of([base, [c, d]]), 2, support: 80))
 
   together = checked(stack_of([base, [c, d]]), 3, support: 80)
@@ -92,13 +94,13 @@ test "a box gets no support from one of its own layer, until it's listed in a la
 
 test "overlapping boxes that tie across a gap are all touched, and hide a lower one" {
   base: List<Carton> = [
-    plain_carton("a", (0, 0, 100, 400)),
-    low_carton("b", (100, 0, 200, 400), 198),
-    low_carton("c", (200, 0, 100, 400), 198),
-    low_carton("d", (0, 0, 400, 400), 197),
+    box_at("a", (0, 0, 100, 400)),
+    box_with_height("b", (100, 0, 200, 400), 198),
+    box_with_height("c", (200, 0, 100, 400), 198),
+    box_with_height("d", (0, 0, 400, 400), 197),
   ]
 
-  findings = checked(stack_of([base, [plain_carton("top", (0, 0, 500, 400))]]), 3)
+  findings = checked(stack_of([base, [box_at("top", (0, 0, 500, 400))]]), 3)
   expect loads(findings) == [2_000, 4_000, 2_000, 2_000, 0] and findings[4].support_percent == 80
 }
 

@@ -2,7 +2,7 @@
 import json
 import tasks
 import server/scenarios { power_loss, start }
-import ../samples { one_box_at, plain_carton, sound_stack, stack_of }
+import ../samples { box_at, one_box_at, sound_stack, stack_of }
 import ../stack { Stack }
 import ./helpers {
   add_customer_plan, add_plan, history_of, is_bad_field, is_conflict, limits_json, named_in, person,
@@ -11,7 +11,7 @@ import ./helpers {
 
 // Box a starts at `x`, and the top box has 80% of its base on it.
 fn shifted_stack(x: Int) -> Stack {
-  stack_of([[plain_carton("a", (x, 0, 400, 400))], [plain_carton("top", (x + 80, 0, 400, 400))]])
+  stack_of([[box_at("a", (x, 0, 400, 400))], [box_at("top", (x + 80, 0, 400, 400))]])
 }
 
 test "customer limits are shown as they were given, and belong to their revision" with scenarios {

@@ -1,14 +1,14 @@
 // What a check and a refusal show of the boxes.
 import server/scenarios { power_loss, start }
-import ../samples { box, interlocked_stack, plain_carton, stack_of, staggered_stack, uneven_stack }
+import ../samples { box_at, box_in_row, interlocked_stack, stack_of, staggered_stack, uneven_stack }
 import ../stack { Carton, Stack }
 import ./helpers { add_plan, limits_json, named_in, person, with_server }
 
 // Boxes a and b are 400 mm square, and b starts at `b_x`. The top box starts where a does.
 fn top_on_overlap(b_x: Int, top_length: Int) -> Stack {
   stack_of([
-    [plain_carton("a", (0, 0, 400, 400)), plain_carton("b", (b_x, 0, 400, 400))],
-    [plain_carton("top", (0, 0, top_length, 400))],
+    [box_at("a", (0, 0, 400, 400)), box_at("b", (b_x, 0, 400, 400))],
+    [box_at("top", (0, 0, top_length, 400))],
   ])
 }
 
@@ -28,10 +28,15 @@ test "a check names the boxes at fault under the limits in force" with scenarios
 
 test "a refusal, its event and a check all show each box at fault with its figures" with scenarios {
   with_server(() => {
-    weak = Carton { ..box("weak", 0, 400), max_load_g: 9_999 }
+    weak = Carton { ..box_in_row("weak", 0, 400), max_load_g: 9_999 }
     plan = add_plan(stack_of([
-      [weak, box("sound", 400, 100), box("left", 600, 200), box("right", 700, 200)],
-      [box("out", -150, 400)],
+      [
+        weak,
+        box_in_row("sound", 400, 100),
+        box_in_row("left", 600, 200),
+        box_in_row("right", 700, 200),
+      ],
+      [box_in_row("out", -150, 400)],
     ]))
 
     _ = person("sue").put("/limits", limits_json(70, 25))
@@ -119,8 +124,7 @@ test "a short, weak box is crushed once the tolerance puts weight on it" with sc
 test "a refusal and its event show where a box relied on the tolerance" with scenarios {
   with_server(() => {
     base = uneven_stack().layers[0].boxes
-    (sue, plan) =
-      (person("sue"), add_plan(stack_of([base, [plain_carton("top", (0, 0, 1200, 400))]])))
+    (sue, plan) = (person("sue"), add_plan(stack_of([base, [box_at("top", (0, 0, 1200, 400))]])))
     _ = sue.put("/limits", limits_json(100, 0, 5))
     expect sue.post("{plan}/seal", "").int_at("at_fault.0.gap_mm") == 3
     power_loss()

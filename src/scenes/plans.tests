@@ -1,7 +1,7 @@
 // Storing, revising and listing plans.
 import json
 import server/scenarios
-import ../samples { box, sound_stack, stack_of }
+import ../samples { box_in_row, sound_stack, stack_of }
 import ../stack { Stack }
 import ./helpers { add_plan, is_bad_field, person, torn, with_server }
 
@@ -28,7 +28,7 @@ test "a plan that makes no sense is refused, and the reply says where" with scen
 test "a colleague can revise a plan, and its earlier revisions are kept" with scenarios {
   with_server(() => {
     (liz, plan) = (person("liz"), add_plan(sound_stack()))
-    revised = json.encode(Stack { ..stack_of([[box("c", 0, 100)]]), reference: "order 18" })
+    revised = json.encode(Stack { ..stack_of([[box_in_row("c", 0, 100)]]), reference: "order 18" })
     expect liz.put(plan, revised).int_at("revision") == 2
     expect liz.get(plan).json_at("stack") == revised
     expect liz.get("{plan}/check").int_at("revision") == 2

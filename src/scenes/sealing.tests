@@ -2,7 +2,7 @@
 import json
 import tasks
 import server/scenarios { power_loss, start }
-import ../samples { box, sound_stack, staggered_stack, uneven_stack }
+import ../samples { box_in_row, sound_stack, staggered_stack, uneven_stack }
 import ./helpers {
   add_plan, history_of, is_conflict, limits_json, named_in, person, torn, with_server,
 }
