@@ -3,11 +3,13 @@ import ./stack { Capacity, Carton, Length }
 
 const usual = Limits { min_support_percent: 70, max_overhang_mm: 20 }
 
-// Describes the faults in these layers, as in "a:support b:overhang".
+// Describes the faults, as in "a:support b:overhang".
+pub fn faults(findings: [Finding]) -> Text {
+  at_fault(findings).flat_map(it => it.faults.map(fault => "{it.id}:{fault.name}")).join(" ")
+}
+
 fn faults_in(layers: [List<Carton>], tolerance: Tolerance = 0) -> Text {
-  at_fault(inspect(stack_of(layers), Limits { ..usual, height_tolerance_mm: tolerance }))
-    .flat_map(finding => finding.faults.map(fault => "{finding.id}:{fault.name}"))
-    .join(" ")
+  faults(inspect(stack_of(layers), Limits { ..usual, height_tolerance_mm: tolerance }))
 }
 
 test "a sound stack passes the strictest limits" {

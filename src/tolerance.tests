@@ -1,6 +1,6 @@
 // Boxes that rest on others of slightly different heights.
 import random
-import ./inspection { Finding, at_fault, inspect, passes }
+import ./inspection { Finding, faults, inspect, passes }
 import ./limits { Limits, Percent, Tolerance }
 import ./samples {
   box_at, box_with_height, box_with_weights, interlocked_stack, stack_of, uneven_stack,
@@ -13,11 +13,6 @@ fn checked(stack: Stack, tolerance: Tolerance, support: Percent = 100) -> List<F
     max_overhang_mm: 0,
     height_tolerance_mm: tolerance,
   })
-}
-
-// Describes the faults, as in "a:crush top:support".
-fn faults(findings: [Finding]) -> Text {
-  at_fault(findings).flat_map(it => it.faults.map(fault => "{it.id}:{fault.name}")).join(" ")
 }
 
 fn loads(findings: [Finding]) -> List<Int> { findings.map(it => it.load_g) }
