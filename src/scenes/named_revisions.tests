@@ -78,6 +78,16 @@ test "a supervisor can reopen the revision that they name, if it's a number" wit
   })
 }
 
+test "a revision that's sealed a second time is reopened by the same number" with scenarios {
+  with_usual_limits(() => {
+    plan = add_plan(one_box_at(0))
+    for _ in 0..2 {
+      expect person("lee").post("{plan}/seal", "").text_at("status") == "sealed"
+      expect person("sue").post("{plan}/reopen?revision=1", torn).text_at("status") == "open"
+    }
+  })
+}
+
 test "of two loaders who revise the same revision at once, one is told" with scenarios {
   with_server(() => {
     plan = add_plan(sound_stack())

@@ -1,9 +1,9 @@
 // Storing, revising and listing plans.
 import json
 import server/scenarios
-import ../samples { box_in_row, sound_stack, stack_of }
+import ../samples { box_in_row, one_box_at, sound_stack, stack_of }
 import ../stack { Stack }
-import ./helpers { add_plan, is_bad_field, person, torn, with_server }
+import ./helpers { add_plan, is_bad_field, person, torn, with_server, with_usual_limits }
 
 test "a plan that makes no sense is refused, and the reply says where" with scenarios {
   with_server(() => {
@@ -22,6 +22,39 @@ test "a plan that makes no sense is refused, and the reply says where" with scen
       reply = person("lee").post("/plans", body)
       expect is_bad_field(reply, field)
     }
+  })
+}
+
+test "lengths count characters, and not bytes" with scenarios {
+  with_usual_limits(() => {
+    (lee, sue, body) = (person("lee"), person("sue"), json.encode(one_box_at(0)))
+    for (label, field) in [(`"order 17"`, "reference"), (`"a"`, "layers[0].boxes[0].id")] {
+      longest = body.replace(label, json.quote("é".repeat(64)))
+      too_long = body.replace(label, json.quote("é".repeat(65)))
+      id = lee.post("/plans", longest).text_at("id")
+      expect lee.get("/plans/{id}").json_at("stack") == longest
+      expect is_bad_field(lee.post("/plans", too_long), field)
+    }
+
+    plan = add_plan(one_box_at(0))
+    _ = lee.post("{plan}/seal", "")
+    too_long = json.object().put("reason", "é".repeat(501)).finish()
+    longest = json.object().put("reason", "é".repeat(500)).finish()
+    expect is_bad_field(sue.post("{plan}/reopen", too_long), "reason")
+    expect sue.post("{plan}/reopen", longest).text_at("status") == "open"
+  })
+}
+
+test "two plans with one reference are sealed and reopened separately" with scenarios {
+  with_usual_limits(() => {
+    stack = Stack { ..one_box_at(0), reference: "order 17" }
+    (lee, first, second) = (person("lee"), add_plan(stack), add_plan(stack))
+    for plan in [first, second] {
+      expect lee.post("{plan}/seal", "").text_at("status") == "sealed"
+    }
+
+    expect person("sue").post("{first}/reopen", torn).text_at("status") == "open"
+    expect lee.get(second).text_at("status") == "sealed"
   })
 }
 

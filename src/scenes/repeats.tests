@@ -90,6 +90,19 @@ test "a refusal isn't repeated once the plan or its limits have changed" with sc
   })
 }
 
+test "a refusal is repeated again once its limits are put back" with scenarios {
+  with_usual_limits(() => {
+    (sue, k2, plan) = (person("sue"), with_key("lee", "k2"), add_plan(one_box_at(-30)))
+    first = k2.post("{plan}/seal", "")
+    _ = sue.put("/limits", `{"height_tolerance_mm":3}`)
+    expect first.status() == 422 and asks_for_new_key(k2.post("{plan}/seal", ""))
+
+    _ = sue.put("/limits", `{"height_tolerance_mm":0}`)
+    expect is_same(k2.post("{plan}/seal", ""), first)
+    expect history_of(plan) == "lee created 1, lee refused 1"
+  })
+}
+
 test "a repeated reopening doesn't say that a resealed plan is open" with scenarios {
   with_usual_limits(() => {
     (lee, k5, plan) = (person("lee"), with_key("sue", "k5"), add_plan(one_box_at(0)))
@@ -101,6 +114,18 @@ test "a repeated reopening doesn't say that a resealed plan is open" with scenar
     expect asks_for_new_key(k5.post("{plan}/reopen", torn))
     expect lee.get(plan).text_at("status") == "sealed"
     expect history_of(plan) == "lee created 1, lee sealed 1, sue reopened 1, lee sealed 1"
+  })
+}
+
+test "a reopening that's turned away doesn't use up its key" with scenarios {
+  with_usual_limits(() => {
+    (k1, plan) = (with_key("sue", "k1"), add_plan(one_box_at(0)))
+    expect is_conflict(k1.post("{plan}/reopen", torn), "not_sealed")
+
+    _ = person("lee").post("{plan}/seal", "")
+    again = k1.post("{plan}/reopen", torn)
+    expect again.status() == 200 and again.text_at("status") == "open"
+    expect history_of(plan) == "lee created 1, lee sealed 1, sue reopened 1"
   })
 }
 
