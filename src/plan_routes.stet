@@ -135,7 +135,7 @@ fn report(state: State, id: Str) -> Report {
 
   plan = plans.find(state, id)
   stack = plans.current_stack(state, id, plan)
-  limits = state.limits.tightened_by(stack.customer_limits)
+  limits = plans.limits_for(state, stack)
   findings = inspection.inspect(stack, limits)
   Report {
     revision: plan.revision,
@@ -277,6 +277,5 @@ fn is_still_true(state: State, id: Str, reply: Response) -> Bool {
   refusal = json.try_decode<Refusal>(body) else return false
   plan.seal is none
     and refusal.revision == plan.revision
-    and refusal.limits
-      == state.limits.tightened_by(plans.current_stack(state, id, plan).customer_limits)
+    and refusal.limits == plans.limits_for(state, plans.current_stack(state, id, plan))
 }

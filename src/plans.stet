@@ -13,6 +13,11 @@ pub fn current_stack(state: State, id: Str, plan: Plan) -> Stack {
   state.stacks.get((id, plan.revision)) else panic("a plan's revision isn't saved")
 }
 
+// The limits that a plan with this stack is judged by today.
+pub fn limits_for(state: State, stack: Stack) -> Limits {
+  state.limits.tightened_by(stack.customer_limits)
+}
+
 // Returns the new plan's id.
 pub fn create(edit state: State, edit tx: Tx, stack: Stack) -> Text {
   claim succeeds and stack_of(state, result) == some(stack)
@@ -75,7 +80,7 @@ pub fn seal(edit state: State, tx: Tx, id: Str, seen_revision: Int?) -> Verdict 
 
   plan = find_to_change(state, id, seen_revision)
   stack = current_stack(state, id, plan)
-  limits = state.limits.tightened_by(stack.customer_limits)
+  limits = limits_for(state, stack)
   findings = inspection.inspect(stack, limits)
   if not inspection.passes(findings) {
     at_fault = inspection.at_fault(findings)
