@@ -5,6 +5,11 @@ import json { Json }
 import url
 import server/http { Request }
 
+// The revision that the caller saw, if they name one. An empty `?revision=` is refused, since a
+// client that sends it meant to have the check.
+pub data Seen { revision: Int? }
+pub Seen is http.Query { null_is_none = false }
+
 // The query has no name but `revision`.
 pub type OnlyRevision {}
 

@@ -5,10 +5,11 @@ import server/http { Created, Reply, Request, Response, SignedIn }
 import server/saved_state { Tx }
 import server/verbs { Verbs }
 import ./access { Supervisor }
-import ./inputs { OnlyRevision }
+import ./inputs { OnlyRevision, Seen }
 import ./inspection { Finding }
 import ./limits { Limits }
 import ./paging { Page, PageSize }
+import ./plan_views { PlanView, view, view_of }
 import ./plans
 import ./stack { Stack }
 import ./state { database, Plan, Reason, State, Status }
@@ -32,39 +33,12 @@ pub fn add_routes(edit router: http.Router<Text>) {
   })
 }
 
-data SealView is Json { at: Moment, by: Text, limits: Limits }
-
-data PlanView is Json {
-  id: Text,
-  reference: Text,
-  revision: Int,
-  status: Status,
-  seal: SealView?,
-  stack: Stack? = none,
-}
-
-fn view(id: Str, plan: Plan) -> PlanView {
-  PlanView {
-    id,
-    reference: plan.reference,
-    revision: plan.revision,
-    status: plan.status(),
-    seal: plan.seal.map(sealed => SealView { at: sealed.at, by: sealed.by, limits: sealed.limits }),
-  }
-}
-
-fn view_of(state: State, id: Str) -> PlanView { view(id, plans.find(state, id)) }
-
 fn create(caller: SignedIn<Text>, request: Request, stack: Stack) -> Response {
   database.write(request, caller, (state, tx) => {
     id = plans.create(edit state, edit tx, stack)
     Created(view_of(state, id)).respond()
   })
 }
-
-// An empty `?revision=` is refused, since a client that sends it meant to have the check.
-data Seen { revision: Int? }
-Seen is http.Query { null_is_none = false }
 
 fn revise(
   caller: SignedIn<Text>,
