@@ -11,6 +11,7 @@ import ./limits { Limits }
 import ./paging { Page, PageSize }
 import ./plan_views { PlanView, view, view_of }
 import ./plans
+import ./refusals { Refusal }
 import ./stack { Stack }
 import ./state { database, Plan, Reason, State, Status }
 
@@ -120,20 +121,6 @@ fn report(state: State, id: Str) -> Report {
   }
 }
 
-// This begins as every other error does.
-data Refusal is Json {
-  error: Text,
-  message: Text,
-  revision: Int,
-  limits: Limits,
-  at_fault: List<Finding>,
-}
-
-// The store discards a change that answers with a 4xx, and the history has to keep a refusal. So
-// inside the change a refusal has this status, which no client sees.
-const saved_refusal = 202
-
-// A plan that fails gets 422, so that a client that only looks at the status won't ship it.
 fn seal(
   caller: SignedIn<Text>,
   request: Request,
@@ -144,17 +131,15 @@ fn seal(
 ) -> Response {
   claim before plans.seal(seen_revision: named) { named == seen.revision }
   claim if succeeds {
-    any saved_state.Database<State>.write returned saved {
-      result.bytes() == saved.bytes()
-        and result.status == if saved.status == saved_refusal { 422 } else { saved.status }
-    }
+    any saved_state.Database<State>.write returned saved { refusals.is_sent_form(result, saved) }
   }
 
   inputs.check_no_fields(body)
   response = database.write(request, caller, (state, tx) => try_to_seal(edit state, tx, id, seen))
-  check_repeat(request, id, response)
-  if response.status != saved_refusal { return response }
-  http.json(422, response.bytes()?.utf8() else panic("a refusal has no body"))
+  is_repeat = response.is_repeat
+  reply = refusals.to_send(response)
+  if is_repeat { check_repeat(request, id, reply) }
+  reply
 }
 
 fn try_to_seal(edit state: State, tx: Tx, id: Str, seen: Seen) -> Response {
@@ -167,39 +152,15 @@ fn try_to_seal(edit state: State, tx: Tx, id: Str, seen: Seen) -> Response {
   claim if succeeds {
     match plans.added_action(old state, state, id) {
       some(:sealed(_)) => result.status == 200
-      some(:refused(limits, at_fault)) => result.status == saved_refusal
-        and state.plans.row(id) is some(plan)
-        and names(result, plan.revision, limits, at_fault)
+      some(:refused(limits, at_fault)) => state.plans.row(id) is some(plan)
+        and refusals.is_saved_form(result, plan.revision, limits, at_fault)
       else => false
     }
   }
 
   match plans.seal(edit state, tx, id, seen.revision) {
     :sealed(_) => http.json_of(200, view_of(state, id))
-    :refused(limits, at_fault) => refuse(plans.find(state, id).revision, limits, at_fault)
-  }
-}
-
-fn refuse(revision: Int, limits: Limits, at_fault: List<Finding>) -> Response {
-  claim result.status == saved_refusal and names(result, revision, limits, at_fault)
-
-  message = "the plan has {at_fault.size.with_noun("box", "boxes")} at fault"
-  http.json_of(saved_refusal, Refusal {
-    error: "unsafe_stack",
-    message,
-    revision,
-    limits,
-    at_fault,
-  })
-}
-
-// The body is the JSON of a refusal with this revision, and these limits and findings.
-spec fn names(response: Response, revision: Int, limits: Limits, at_fault: [Finding]) -> Bool {
-  response.bytes() is some(body) and any refusal: Refusal {
-    json.spells(body, refusal)
-      and refusal.revision == revision
-      and refusal.limits == limits
-      and refusal.at_fault == at_fault
+    :refused(limits, at_fault) => refusals.to_save(plans.find(state, id).revision, limits, at_fault)
   }
 }
 
@@ -220,13 +181,12 @@ fn reopen(
     http.json_of(200, view_of(state, id))
   })
 
-  check_repeat(request, id, response)
+  if response.is_repeat { check_repeat(request, id, response) }
   response
 }
 
 // The store gives a repeated request its first reply, whatever has become of the plan since.
 fn check_repeat(request: Request, id: Str, response: Response) {
-  if not response.is_repeat { return }
   if not database.read(request, state => is_still_true(state, id, response)) {
     fail error.new_with_cause(
       409,
@@ -241,7 +201,7 @@ fn check_repeat(request: Request, id: Str, response: Response) {
 fn is_still_true(state: State, id: Str, reply: Response) -> Bool {
   body = reply.bytes()?.utf8() else panic("a stored reply has no body")
   plan = plans.find(state, id)
-  if reply.status != saved_refusal {
+  if reply.status != 422 {
     // allow(mass-assignment): this is our own reply, and it's only compared.
     return json.try_decode<PlanView>(body) == some(view(id, plan))
   }
