@@ -26,7 +26,7 @@
 // - A plan that passes is refused, or a refusal goes unrecorded. See the claims on `plans.seal`.
 // - A change that names a revision acts on another. See the claims in plans.stet, and inputs.stet
 //   for a revision that's named in the wrong way.
-// - A repeated seal or reopening gets a reply that's out of date. See `plan_routes.check_repeat`.
+// - A repeated seal or reopening gets a reply that's out of date. See repeats.stet.
 // - Setting one of the warehouse's limits changes another. See `limit_routes.set`.
 // - A seal's reply differs from what was recorded. See `plan_routes.try_to_seal`.
 // - A token gets the role of another list. See the claim on `Roster.sign_in`.

@@ -11,7 +11,8 @@ import ./limits { Limits }
 import ./paging { Page, PageSize }
 import ./plan_views { PlanView, view, view_of }
 import ./plans
-import ./refusals { Refusal }
+import ./refusals
+import ./repeats
 import ./stack { Stack }
 import ./state { database, Plan, Reason, State, Status }
 
@@ -138,7 +139,7 @@ fn seal(
   response = database.write(request, caller, (state, tx) => try_to_seal(edit state, tx, id, seen))
   is_repeat = response.is_repeat
   reply = refusals.to_send(response)
-  if is_repeat { check_repeat(request, id, reply) }
+  if is_repeat { repeats.check_still_true(request, id, reply) }
   reply
 }
 
@@ -181,35 +182,6 @@ fn reopen(
     http.json_of(200, view_of(state, id))
   })
 
-  if response.is_repeat { check_repeat(request, id, response) }
+  if response.is_repeat { repeats.check_still_true(request, id, response) }
   response
-}
-
-// The store gives a repeated request its first reply, whatever has become of the plan since.
-fn check_repeat(request: Request, id: Str, response: Response) {
-  if not database.read(request, state => is_still_true(state, id, response)) {
-    fail error.new_with_cause(
-      409,
-      "the reply to this key is out of date, so use a new key",
-      :key_conflict,
-      code: "key_reused",
-    )
-  }
-}
-
-// Whether an earlier reply to a seal or a reopening is true of the plan as it stands.
-fn is_still_true(state: State, id: Str, reply: Response) -> Bool {
-  body = reply.bytes()?.utf8() else panic("a stored reply has no body")
-  plan = plans.find(state, id)
-  if reply.status != 422 {
-    // allow(mass-assignment): this is our own reply, and it's only compared.
-    return json.try_decode<PlanView>(body) == some(view(id, plan))
-  }
-
-  // An older build's refusal has no revision, so there's no telling.
-  // allow(mass-assignment): as above.
-  refusal = json.try_decode<Refusal>(body) else return false
-  plan.seal is none
-    and refusal.revision == plan.revision
-    and refusal.limits == plans.limits_for(state, plans.current_stack(state, id, plan))
 }

@@ -5,9 +5,9 @@ import ./samples { staggered_stack }
 test "a refusal that was stored without its revision isn't repeated" {
   var state = State {}, tx = saved_state.fake_tx("lee", Moment.epoch(), loader_role)
   id = plans.create(edit state, edit tx, staggered_stack())
-  refusal = refusals.to_send(try_to_seal(edit state, tx, id, Seen { revision: none }))
-  expect is_still_true(state, id, refusal)
-
+  :refused(limits, at_fault) = plans.seal(edit state, tx, id, none) else panic("it was sealed")
+  refusal = refusals.to_save(1, limits, at_fault)
   body = refusal.bytes()?.utf8() else panic("a refusal has no body")
-  expect not is_still_true(state, id, http.json(422, body.replace(`"revision":1,`, "")))
+  expect is_refusal_current(state, id, body)
+  expect not is_refusal_current(state, id, body.replace(`"revision":1,`, ""))
 }
