@@ -22,13 +22,13 @@
 // - A pallet passes though it breaks its customer's limits, or a customer's limits loosen the
 //   warehouse's. See `inspection.customer_limits_are_met` and `warehouse_limits_are_met`.
 // - A plan is judged by another plan's customer limits. See the claims on `Limits.tightened_by`,
-//   `plans.seal` and `plan_routes.report`.
+//   `plans.seal` and `check_routes.report`.
 // - A plan that passes is refused, or a refusal goes unrecorded. See the claims on `plans.seal`.
 // - A change that names a revision acts on another. See the claims in plans.stet, and inputs.stet
 //   for a revision that's named in the wrong way.
 // - A repeated seal or reopening gets a reply that's out of date. See repeats.stet.
 // - Setting one of the warehouse's limits changes another. See `limit_routes.set`.
-// - A seal's reply differs from what was recorded. See `plan_routes.try_to_seal`.
+// - A seal's reply differs from what was recorded. See `seal_routes.try_to_seal`.
 // - A token gets the role of another list. See the claim on `Roster.sign_in`.
 // - A token of under 16 bytes signs someone in. See `access.read_tokens`.
 // - A plan that fails its check is sealed, or a sealed plan changes. `State.rules` rules out these
@@ -46,18 +46,22 @@ import server/http
 import server/saved_state
 import server/saved_state_disk
 import ./access { Roster }
+import ./check_routes
 import ./history_routes
 import ./limit_routes
 import ./plan_routes
 import ./plans
+import ./seal_routes
 import ./state { database }
 
 // Sealing has one way in, which is proved to keep a refusal and to reply with it.
-claim never uses plans.seal except [plan_routes.try_to_seal]
+claim never uses plans.seal except [seal_routes.try_to_seal]
 
 fn add_routes(edit router: http.Router<Text>) {
   limit_routes.add_routes(edit router)
   plan_routes.add_routes(edit router)
+  check_routes.add_routes(edit router)
+  seal_routes.add_routes(edit router)
   history_routes.add_routes(edit router)
   router.health("/healthz", () => true)
 }
