@@ -23,7 +23,7 @@ proof fn reach_gives_support(
   others: [Carton],
 ) {
   require are_in_reach(others, upper, earlier, tolerance)
-  claim squares_covered(upper.box, others)
+  claim squares(upper.box, (x, y) => is_covered(others, x, y))
     == squares(upper.box, (x, y) => is_held(upper, earlier, tolerance, x, y))
 
   box = upper.box

@@ -7,14 +7,14 @@ part of geometry
 fn covered_area(box: Carton, others: [Carton]) -> Area {
   require others.size <= max_boxes
   claim never panics
-  claim result == squares_covered(box, others)
+  claim result == squares(box, (x, y) => is_covered(others, x, y))
 
   cuts = cuts_across(box, others)
   in_order = others.sorted_by(other => other.y_mm)
   lines = measure_lines(box, in_order, cuts)
   var area = 0
   for i in 1..cuts.size {
-    invariant area == covered_before(box, others, cuts[i - 1])
+    invariant area == squares_before(box, (x, y) => is_covered(others, x, y), cuts[i - 1])
     invariant 0 <= area <= 10_000 * (cuts[i - 1] - box.x_mm)
 
     proof strip_is_even(box, others, in_order, cuts[i - 1], cuts[i])
@@ -70,7 +70,9 @@ fn measure_lines(box: Carton, others: [Carton], cuts: [Int]) -> List<Line> {
   proved require every i in 1..others.size { others[i - 1].y_mm <= others[i].y_mm }
   claim never panics
   claim result.size == cuts.size
-  claim every i, line in result { line.covered == covered_on_line(box, others, cuts[i]) }
+  claim every i, line in result {
+    line.covered == on_line(box, (x, y) => is_covered(others, x, y), cuts[i])
+  }
 
   var lines = List.filled(cuts.size, Line { covered: 0, reach: 0 })
   for done, other in others {

@@ -1,15 +1,8 @@
-// Proves that both ways of measuring support count each square of a base once: by strips, and by
-// adding up contacts that don't coincide.
+// Proves that measuring by strips, as cover.stet does, counts each covered square of a base once.
 part of geometry
 
-// The covered squares of the base that come before x = `end`.
-spec fn covered_before(box: Carton, others: [Carton], end: Int) -> Int {
-  range_list(box.x_mm, end).sum(x => covered_on_line(box, others, x))
-}
-
-// The covered squares of the line at `x` that come before y = `end`.
-spec fn covered_on_line_before(box: Carton, others: [Carton], x: Int, end: Int) -> Int {
-  range_list(box.y_mm, end).count(y => is_covered(others, x, y))
+spec fn is_covered(boxes: [Carton], x: Int, y: Int) -> Bool {
+  any box in boxes { has_square(box, x, y) }
 }
 
 spec fn spans(box: Carton, x: Int) -> Bool { box.x_mm <= x < box.x_mm + box.length_mm }
@@ -20,16 +13,16 @@ spec fn has_no_edge_between(boxes: [Carton], start: Int, end: Int) -> Bool {
   }
 }
 
-// The line at `x` has been measured for the first `done` of the others. From where the next one
+// The line at `at_x` has been measured for the first `done` of the others. From where the next one
 // starts, it's covered just as far as its reach.
-spec fn is_measured(line: Line, box: Carton, others: [Carton], done: Int, x: Int) -> Bool {
+spec fn is_measured(line: Line, box: Carton, others: [Carton], done: Int, at_x: Int) -> Bool {
   require 0 <= done <= others.size
 
-  line.covered == covered_on_line(box, others[..done], x)
+  line.covered == on_line(box, (x, y) => is_covered(others[..done], x, y), at_x)
     and line.reach <= box.width_mm
     and (done == others.size or every y in box.y_mm..box.y_mm + box.width_mm {
       if y >= others[done].y_mm {
-        is_covered(others[..done], x, y) == (y < box.y_mm + line.reach)
+        is_covered(others[..done], at_x, y) == (y < box.y_mm + line.reach)
       }
     })
 }
@@ -69,26 +62,26 @@ proof fn line_gains(
   box: Carton,
   before: [Carton],
   after: [Carton],
-  x: Int,
+  at_x: Int,
   near: Int,
   far: Int,
   end: Int,
 ) {
   require every y in box.y_mm..end {
-    is_covered(after, x, y) == (is_covered(before, x, y) or near <= y < far)
+    is_covered(after, at_x, y) == (is_covered(before, at_x, y) or near <= y < far)
   }
 
   decreases end - box.y_mm
 
-  spec gain =
-    covered_on_line_before(box, after, x, end) - covered_on_line_before(box, before, x, end)
+  spec gain = on_line_before(box, (x, y) => is_covered(after, x, y), at_x, end)
+    - on_line_before(box, (x, y) => is_covered(before, x, y), at_x, end)
   spec stretch = max(min(far, end) - max(near, box.y_mm), 0)
   claim gain <= stretch
-  claim if every y in near..far { y < box.y_mm or y >= end or not is_covered(before, x, y) } {
+  claim if every y in near..far { y < box.y_mm or y >= end or not is_covered(before, at_x, y) } {
     gain == stretch
   }
 
-  if end > box.y_mm { line_gains(box, before, after, x, near, far, end - 1) }
+  if end > box.y_mm { line_gains(box, before, after, at_x, near, far, end - 1) }
 }
 
 // No box starts or ends inside a strip, so each of its lines is covered as the first one is.
@@ -96,8 +89,9 @@ proof fn strip_is_even(box: Carton, others: [Carton], in_order: [Carton], start:
   require box.x_mm <= start <= end, has_no_edge_between(others, start, end)
   require is_permutation(in_order, others)
   decreases end - start
-  claim covered_before(box, others, end)
-    == covered_before(box, others, start) + (end - start) * covered_on_line(box, in_order, start)
+  claim squares_before(box, (x, y) => is_covered(others, x, y), end)
+    == squares_before(box, (x, y) => is_covered(others, x, y), start)
+      + (end - start) * on_line(box, (x, y) => is_covered(in_order, x, y), start)
 
   if end > start {
     strip_is_even(box, others, in_order, start, end - 1)

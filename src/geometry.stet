@@ -292,22 +292,6 @@ pub spec fn is_widest_gap(gap: Int, boxes: [Placed], at: Int, areas: [Int]) -> B
       or any i, area in areas { area > 0 and boxes[at].bottom - top_of(boxes[i]) == gap })
 }
 
-// Goes through the square millimetres of a box's base, and counts those that at least one of the
-// others has too.
-spec fn squares_covered(box: Carton, others: [Carton]) -> Int {
-  range_list(box.x_mm, box.x_mm + box.length_mm).sum(x => covered_on_line(box, others, x))
-}
-
-spec fn covered_on_line(box: Carton, others: [Carton], x: Int) -> Int {
-  range_list(box.y_mm, box.y_mm + box.width_mm).count(y => is_covered(others, x, y))
-}
-
-spec fn is_covered(boxes: [Carton], x: Int, y: Int) -> Bool {
-  any box in boxes {
-    box.x_mm <= x < box.x_mm + box.length_mm and box.y_mm <= y < box.y_mm + box.width_mm
-  }
-}
-
 // No two boxes have their tops at one height and in one place.
 pub spec fn have_separate_tops(boxes: [Placed]) -> Bool {
   every at, later in boxes {

@@ -6,7 +6,12 @@ spec fn squares_before(box: Carton, passes: fn(Int, Int) -> Bool, end: Int) -> I
   range_list(box.x_mm, end).sum(x => on_line_before(box, passes, x, box.y_mm + box.width_mm))
 }
 
-// The squares of the line at `x` that pass, and come before y = `end`.
+// The squares of the line at `x` that pass.
+spec fn on_line(box: Carton, passes: fn(Int, Int) -> Bool, x: Int) -> Int {
+  on_line_before(box, passes, x, box.y_mm + box.width_mm)
+}
+
+// Those of them that come before y = `end`.
 spec fn on_line_before(box: Carton, passes: fn(Int, Int) -> Bool, x: Int, end: Int) -> Int {
   range_list(box.y_mm, end).count(y => passes(x, y))
 }
