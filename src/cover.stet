@@ -32,7 +32,9 @@ fn cuts_across(box: Carton, others: [Carton]) -> List<Int> {
   claim result[0] == box.x_mm and result[result.size - 1] == box.x_mm + box.length_mm
   claim every x in result { box.x_mm <= x <= box.x_mm + box.length_mm }
   claim result.is_sorted()
-  claim every i in 1..result.size { has_no_edge_between(others, result[i - 1], result[i]) }
+  claim every i in 1..result.size {
+    every other in others { is_even(other, result[i - 1], result[i]) }
+  }
 
   (start, end) = (box.x_mm, box.x_mm + box.length_mm)
   var cuts: List<Int> = [start, end]

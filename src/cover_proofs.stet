@@ -7,10 +7,9 @@ spec fn is_covered(boxes: [Carton], x: Int, y: Int) -> Bool {
 
 spec fn spans(box: Carton, x: Int) -> Bool { box.x_mm <= x < box.x_mm + box.length_mm }
 
-spec fn has_no_edge_between(boxes: [Carton], start: Int, end: Int) -> Bool {
-  every box in boxes {
-    not (start < box.x_mm < end) and not (start < box.x_mm + box.length_mm < end)
-  }
+// The box neither starts nor ends inside this strip.
+spec fn is_even(box: Carton, start: Int, end: Int) -> Bool {
+  not (start < box.x_mm < end) and not (start < box.x_mm + box.length_mm < end)
 }
 
 // The line at `at_x` has been measured for the first `done` of the others. From where the next one
@@ -86,7 +85,8 @@ proof fn line_gains(
 
 // No box starts or ends inside a strip, so each of its lines is covered as the first one is.
 proof fn strip_is_even(box: Carton, others: [Carton], in_order: [Carton], start: Int, end: Int) {
-  require box.x_mm <= start <= end, has_no_edge_between(others, start, end)
+  require box.x_mm <= start <= end
+  require every other in others { is_even(other, start, end) }
   require is_permutation(in_order, others)
   decreases end - start
   claim squares_before(box, (x, y) => is_covered(others, x, y), end)

@@ -14,10 +14,6 @@ spec fn are_strips(cuts: [Int], upper: Placed, earlier: [Placed], tolerance: Tol
     }
 }
 
-spec fn is_even(box: Carton, start: Int, end: Int) -> Bool {
-  not (start < box.x_mm < end) and not (start < box.x_mm + box.length_mm < end)
-}
-
 spec fn is_edge_of(edge: Edge, base: Carton, lower: Placed, cuts: [Int]) -> Bool {
   edge.top == top_of(lower)
     and edge.far == across(base, lower.box.y_mm + lower.box.width_mm)

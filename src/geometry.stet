@@ -250,6 +250,7 @@ pub spec fn has_square(box: Carton, x: Int, y: Int) -> Bool {
   box.x_mm <= x < box.x_mm + box.length_mm and box.y_mm <= y < box.y_mm + box.width_mm
 }
 
+// The claims use this and not `Placed.top`, so that a slip in the code can't change them too.
 pub spec fn top_of(placed: Placed) -> Int { placed.bottom + placed.box.height_mm }
 
 // Goes through the square millimetres of a box's base, and counts those that pass the test.
@@ -296,8 +297,7 @@ pub spec fn is_widest_gap(gap: Int, boxes: [Placed], at: Int, areas: [Int]) -> B
 pub spec fn have_separate_tops(boxes: [Placed]) -> Bool {
   every at, later in boxes {
     every earlier in boxes[..at] {
-      earlier.bottom + earlier.box.height_mm != later.bottom + later.box.height_mm
-        or in_common(later.box, earlier.box) == 0
+      top_of(earlier) != top_of(later) or in_common(later.box, earlier.box) == 0
     }
   }
 }
@@ -318,9 +318,8 @@ spec fn listed(layers: [Layer]) -> [(Carton, Int)] {
 // A box at this height hasn't sunk into one of an earlier layer, and isn't hovering.
 spec fn has_settled(earlier: [Placed], box: Carton, layer: Int, bottom: Int) -> Bool {
   bottom >= 0
-    and earlier.all(it => not is_beneath(it, box, layer) or it.bottom + it.box.height_mm <= bottom)
-    and (bottom == 0
-      or earlier.any(it => is_beneath(it, box, layer) and it.bottom + it.box.height_mm == bottom))
+    and earlier.all(it => not is_beneath(it, box, layer) or top_of(it) <= bottom)
+    and (bottom == 0 or earlier.any(it => is_beneath(it, box, layer) and top_of(it) == bottom))
 }
 
 spec fn is_beneath(lower: Placed, box: Carton, layer: Int) -> Bool {

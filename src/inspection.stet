@@ -121,8 +121,8 @@ pub proof fn nothing_collides(stack: Stack, limits: Limits) {
     every at, later in boxes {
       every earlier in boxes[..at] {
         geometry.in_common(later.box, earlier.box) == 0
-          or earlier.bottom + earlier.box.height_mm <= later.bottom
-          or later.bottom + later.box.height_mm <= earlier.bottom
+          or geometry.top_of(earlier) <= later.bottom
+          or geometry.top_of(later) <= earlier.bottom
       }
     }
   }
@@ -136,7 +136,7 @@ pub proof fn no_contact_is_missed(stack: Stack, limits: Limits) {
     every at, upper in boxes {
       every lower_at, lower in boxes {
         area = geometry.in_common(upper.box, lower.box)
-        if area > 0 and lower.bottom + lower.box.height_mm == upper.bottom {
+        if area > 0 and geometry.top_of(lower) == upper.bottom {
           geometry.contacts(boxes, at, limits.height_tolerance_mm).get(lower_at) == some(area)
         }
       }
@@ -299,6 +299,6 @@ spec fn overlap(boxes: [Placed], at: Int, other_at: Int, tolerance: Int) -> Bool
 // They're side by side, or one is above the other with a gap that's wider than the tolerance.
 spec fn are_apart(a: Placed, b: Placed, tolerance: Int) -> Bool {
   geometry.in_common(a.box, b.box) == 0
-    or b.bottom - (a.bottom + a.box.height_mm) > tolerance
-    or a.bottom - (b.bottom + b.box.height_mm) > tolerance
+    or b.bottom - geometry.top_of(a) > tolerance
+    or a.bottom - geometry.top_of(b) > tolerance
 }
