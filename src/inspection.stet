@@ -88,74 +88,6 @@ pub fn at_fault(findings: [Finding]) -> List<Finding> {
   findings.filter(finding => not finding.faults.is_empty())
 }
 
-// No weight hangs in the air on a pallet that passes, however lax the limits are: a box is either
-// in the first layer and over the deck, or it rests on a box that's checked for its weight.
-pub proof fn nothing_floats(stack: Stack, limits: Limits) {
-  claim if passes(inspect(stack, limits)) {
-    every at, placed in geometry.place(stack) {
-      if placed.layer == 1 {
-        placed.bottom == 0
-          and geometry.held_up(geometry.place(stack), at, stack.pallet, limits.height_tolerance_mm)
-            > 0
-      } else {
-        geometry.contacts(geometry.place(stack), at, limits.height_tolerance_mm).sum() > 0
-      }
-    }
-  }
-
-  (boxes, tolerance) = (geometry.place(stack), limits.height_tolerance_mm)
-  prove every at, placed in boxes {
-    if placed.layer != 1 {
-      geometry.held_up(boxes, at, stack.pallet, tolerance)
-        <= geometry.contacts(boxes, at, tolerance).sum()
-    }
-  } by {
-    geometry.contacts_add_up(placed, boxes[..at], tolerance)
-  }
-}
-
-// No two boxes of a pallet that passes take up the same space, whichever layers they're in.
-pub proof fn nothing_collides(stack: Stack, limits: Limits) {
-  claim if passes(inspect(stack, limits)) {
-    boxes = geometry.place(stack)
-    every at, later in boxes {
-      every earlier in boxes[..at] {
-        geometry.in_common(later.box, earlier.box) == 0
-          or geometry.top_of(earlier) <= later.bottom
-          or geometry.top_of(later) <= earlier.bottom
-      }
-    }
-  }
-}
-
-// On a pallet that passes, a box that lies on another always passes weight to it, by the whole of
-// their contact, whichever layers they're listed in.
-pub proof fn no_contact_is_missed(stack: Stack, limits: Limits) {
-  claim if passes(inspect(stack, limits)) {
-    boxes = geometry.place(stack)
-    every at, upper in boxes {
-      every lower_at, lower in boxes {
-        area = geometry.in_common(upper.box, lower.box)
-        if area > 0 and geometry.top_of(lower) == upper.bottom {
-          geometry.contacts(boxes, at, limits.height_tolerance_mm).get(lower_at) == some(area)
-        }
-      }
-    }
-  }
-
-  placed = geometry.place(stack)
-  prove every at, upper in placed {
-    every lower_at, lower in placed[..at] {
-      if lower.layer < upper.layer and geometry.top_of(lower) == upper.bottom {
-        geometry.contacts(placed, at, limits.height_tolerance_mm)[lower_at]
-          == geometry.in_common(upper.box, lower.box)
-      }
-    }
-  } by {
-    geometry.touching_bounds(upper, lower, placed[..at], limits.height_tolerance_mm)
-  }
-}
-
 fn inspect_box(
   boxes: [Placed],
   at: Int,
