@@ -151,21 +151,26 @@ fn boxes_in_reach(upper: Placed, earlier: [Placed], tolerance: Tolerance) -> Lis
   earlier.filter(lower => is_in_reach(upper, lower, tolerance)).map(lower => lower.box)
 }
 
+// Measuring by strips is always right. Adding up a box's contacts is quicker, but it's right only
+// if no two of them coincide.
+pub type SupportMethod = by_strips | by_contacts
+
 // Only the first layer stands on the deck. A later box with no box beneath it has no support, since
-// the plan then has it in mid-air. `has_overlap` says whether any two boxes of the stack collide.
+// the plan then has it in mid-air.
 pub fn supported_area(
   boxes: [Placed],
   at: Int,
   areas: [Area],
   pallet: Pallet,
   tolerance: Tolerance,
-  has_overlap: Bool,
+  method: SupportMethod,
 ) -> Int {
   require 0 <= at < boxes.size <= max_boxes
   require areas.size == at
   claim never panics
   claim 0 <= result <= 100_000_000 * boxes.size
-  claim if areas == contacts(boxes, at, tolerance) and (has_overlap or have_separate_tops(boxes)) {
+  claim if areas == contacts(boxes, at, tolerance)
+      and (method is :by_strips or have_separate_tops(boxes)) {
     result == held_up(boxes, at, pallet, tolerance)
       and result <= boxes[at].box.length_mm * boxes[at].box.width_mm
   }
@@ -174,13 +179,12 @@ pub fn supported_area(
   if upper.layer == 1 { return area_over_deck(upper.box, pallet) }
   earlier = boxes[..at]
   proof squares_bounds(upper.box, (x, y) => is_held(upper, earlier, tolerance, x, y))
-  if has_overlap {
+  if method is :by_strips {
     others = boxes_in_reach(upper, earlier, tolerance)
     proof reach_gives_support(upper, boxes[..at], tolerance, others)
     return covered_area(upper.box, others)
   }
 
-  // No two contacts coincide, so they can just be added up, which is quicker.
   proof contacts_add_up(upper, earlier, tolerance)
   areas.sum(area => area)
 }

@@ -3,7 +3,7 @@ import ./samples { box_at, box_in_row, stack_of }
 const pallet = Pallet { length_mm: 1200, width_mm: 800 }
 
 fn support(boxes: [Placed], at: Int) -> Int {
-  supported_area(boxes, at, contact_areas(boxes, at, 0), pallet, 0, has_overlap: each(false, true))
+  supported_area(boxes, at, contact_areas(boxes, at, 0), pallet, 0, each(SupportMethod.all))
 }
 
 test "boxes that only meet at an edge or a corner share no area" {
@@ -62,6 +62,5 @@ test "a box that's in an overlap, but too short to be touched, adds no support" 
     [box_in_row("a", 0, 100), box_in_row("b", 0, 100), short],
     [box_in_row("top", 0, 200)],
   ]))
-  expect supported_area(boxes, 3, contact_areas(boxes, 3, 0), pallet, 0, has_overlap: true)
-    == 10_000
+  expect supported_area(boxes, 3, contact_areas(boxes, 3, 0), pallet, 0, :by_strips) == 10_000
 }

@@ -3,9 +3,9 @@ part guarantees
 
 import json { Json }
 import ./crush
-import ./geometry { Area, Placed, Resting }
+import ./geometry { Placed, Resting, SupportMethod }
 import ./limits { CustomerLimits, Limits, Tolerance }
-import ./stack { Carton, Label, Pallet, Stack, max_boxes }
+import ./stack { Carton, Label, Pallet, Stack }
 
 pub type Fault = overlap | support | overhang | crush
 
@@ -54,21 +54,23 @@ pub fn inspect(stack: Stack, limits: Limits) -> List<Finding> {
   resting = geometry.rest(boxes, tolerance)
   loads_g = crush.loads_g(resting)
   overlaps = List.filled_by(boxes.size, at => first_collision(boxes, at, tolerance))
-  has_overlap = overlaps.any(other => other is not none)
 
-  // Two boxes whose tops coincide are in one layer, or one would have come to rest on the other.
-  prove has_overlap or geometry.have_separate_tops(boxes)
+  // Two boxes whose tops coincide are in one layer, or one would have come to rest on the other. So
+  // unless some boxes overlap, no contacts coincide.
+  method: SupportMethod = if overlaps.any(it => it is not none) { :by_strips } else { :by_contacts }
+  prove method is :by_strips or geometry.have_separate_tops(boxes)
+
   List.filled_by(boxes.size, at => {
-    inspect_box(
-      boxes,
-      at,
-      resting[at].contacts,
-      overlaps[at],
-      has_overlap,
-      loads_g[at],
-      stack.pallet,
-      limits,
-    )
+    contacts = resting[at].contacts
+    measures = Measures {
+      overlaps: overlaps[at],
+      supported: geometry.supported_area(boxes, at, contacts, stack.pallet, tolerance, method),
+      gap_mm: geometry.widest_gap(boxes, at, contacts),
+      overhang_mm: geometry.overhang(boxes[at].box, stack.pallet),
+      load_g: loads_g[at],
+    }
+
+    judge(boxes[at], measures, limits)
   })
 }
 
@@ -88,33 +90,17 @@ pub fn at_fault(findings: [Finding]) -> List<Finding> {
   findings.filter(finding => not finding.faults.is_empty())
 }
 
-fn inspect_box(
-  boxes: [Placed],
-  at: Int,
-  contacts: [Area],
-  overlaps: Label?,
-  has_overlap: Bool,
-  load_g: Int,
-  pallet: Pallet,
-  limits: Limits,
-) -> Finding {
-  require 0 <= at < boxes.size <= max_boxes, contacts.size == at
-  claim never panics
-  claim result.load_g == load_g
-  claim explains_its_faults(result, limits)
-  claim if contacts == geometry.contacts(boxes, at, limits.height_tolerance_mm)
-      and names_first_overlap(overlaps, boxes, at, limits.height_tolerance_mm)
-      and (has_overlap or geometry.have_separate_tops(boxes)) {
-    is_right(result, boxes, at, pallet, limits)
-      and has_true_figures(result, boxes, at, pallet, limits.height_tolerance_mm)
-      and 0 <= result.support_percent <= 100
-  }
+// What's measured of one box. `supported` is the area of its base that rests on something.
+data Measures { overlaps: Label?, supported: Size, gap_mm: Int, overhang_mm: Int, load_g: Int }
 
-  Placed { box, layer, bottom } = boxes[at]
-  supported =
-    geometry.supported_area(boxes, at, contacts, pallet, limits.height_tolerance_mm, has_overlap)
+fn judge(placed: Placed, take measures: Measures, limits: Limits) -> Finding {
+  claim never panics
+  claim result.load_g == (old measures).load_g
+  claim explains_its_faults(result, limits)
+
+  Placed { box, layer, bottom } = placed
+  Measures { overlaps, supported, gap_mm, overhang_mm, load_g } = take measures
   support_percent = 100 * supported / geometry.base_area(box)
-  overhang_mm = geometry.overhang(box, pallet)
 
   var faults = List<Fault>()
   if overlaps is not none { faults.push(:overlap) }
@@ -128,7 +114,7 @@ fn inspect_box(
     overlaps,
     bottom_mm: bottom,
     support_percent,
-    gap_mm: geometry.widest_gap(boxes, at, contacts),
+    gap_mm,
     overhang_mm,
     load_g,
     max_load_g: box.max_load_g,
