@@ -1,42 +1,28 @@
 // A service that checks how pallets are stacked, and seals the plans that pass. inspection.stet
-// does the checking, with geometry.stet and crush.stet. plans.stet has what can be done to a plan,
-// and state.stet has the stored data.
+// does the checking, with geometry.stet and crush.stet. The routes call plans.stet, which has what
+// can be done to a plan, and state.stet has the stored data.
 //
 // What must never happen, and what stops it:
-// - A box's fault is missed, or a sound box is blamed. See the claims on `inspection.inspect`.
-// - Rounding blames a box that can bear its true load, or passes one that's a milligram over. See
-//   `inspection.is_crush_right`, and drift.stet for why.
-// - A finding shows a wrong figure, or a figure overflows. See `inspection.has_true_figures`, and
-//   `never panics` on `inspect`.
-// - A part of a base that's on two boxes counts twice as support. See `geometry.held_up`, which
-//   those claims go by, and cover_proofs.stet and contact_proofs.stet for why the code meets it.
-// - A box that's hidden under a higher one is given weight. See `geometry.touches`, and
-//   exposure_proofs.stet for why the code meets it.
+//
+// In the check, which is proved:
+// - A fault is missed, a sound box is blamed, or a figure is wrong. See `inspection.inspect`.
 // - Weight is lost or counted twice. See `crush.all_weight_reaches_the_bottom`.
-// - A pallet passes with a box in mid-air, or inside another. See `inspection.nothing_floats` and
-//   `nothing_collides`.
-// - A pallet passes with a box on one that isn't given its weight. See
-//   `inspection.no_contact_is_missed`.
-// - A pallet passes with a box held up where it passes no weight, across too wide a gap, or through
-//   another box. Or a tolerance of 0 changes what touches what. See guarantees.stet.
-// - A pallet passes though it breaks its customer's limits, or a customer's limits loosen the
-//   warehouse's. See `inspection.customer_limits_are_met` and `warehouse_limits_are_met`.
-// - A plan is judged by another plan's customer limits. See the claims on `Limits.tightened_by`,
-//   `plans.seal` and `check_routes.report`.
-// - A plan that passes is refused, or a refusal goes unrecorded. See the claims on `plans.seal`.
-// - A change that names a revision acts on another. See the claims in plans.stet, and inputs.stet
-//   for a revision that's named in the wrong way.
-// - A repeated seal or reopening gets a reply that's out of date. See repeats.stet.
-// - Setting one of the warehouse's limits changes another. See `limit_routes.set`.
-// - A seal's reply differs from what was recorded. See `seal_routes.try_to_seal`.
-// - A token gets the role of another list. See the claim on `Roster.sign_in`.
-// - A token of under 16 bytes signs someone in. See `access.read_tokens`.
-// - A plan that fails its check is sealed, or a sealed plan changes. `State.rules` rules out these
-//   and those below, whichever route tries.
-// - A recorded refusal leaves out a box at fault, or names another.
-// - A revision drops a customer's limits just by leaving them out.
+// - A pallet passes with a box in mid-air, inside another, or on one that isn't given its weight.
+//   Or it passes though it breaks the warehouse's limits or its customer's. See guarantees.stet.
+//
+// In the stored data, where `State.rules` stops every route:
+// - A plan is sealed though it fails under its own limits, or a sealed plan changes.
 // - A loader reopens a plan or sets the warehouse's limits.
-// - A change goes unrecorded, or the record is false or rewritten.
+// - A revision drops a customer's limits just by leaving them out.
+// - A change goes unrecorded, or a record is false or rewritten.
+//
+// In a request:
+// - A plan that passes is refused, or a refusal goes unrecorded. See `plans.seal`.
+// - A change that names a revision acts on another. See the claims in plans.stet, and inputs.stet.
+// - A reply is false or out of date. See `check_routes.report`, `seal_routes.try_to_seal` and
+//   repeats.stet.
+// - Setting one of the warehouse's limits changes another. See `limit_routes.set`.
+// - A token gets the wrong role, or one of under 16 bytes signs someone in. See access.stet.
 
 import cores
 import settings
