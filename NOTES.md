@@ -59,7 +59,6 @@ There are none.
 - In `customer_limits`, a null or any other field, even the height tolerance, is a bad value.
 - A customer's limit that's laxer than the warehouse's still has to be sent again or dropped. Nobody can
   approve laxer terms.
-- Changing the limits doesn't reopen or flag a sealed pallet.
 
 ### Revisions and repeats
 - A request that finds a plan in the wrong state gets `sealed` or `not_sealed`, whichever revision it names.

@@ -1,19 +1,15 @@
 # Pallet stack validation service
-An HTTP service that checks how a pallet is stacked, for support, overhang and crush load. It seals a
-plan that passes, and names the boxes at fault in one that doesn't. Only a supervisor can reopen a
-sealed plan. NOTES.md has the finer rules.
+This HTTP service checks how a pallet is stacked before it leaves the warehouse. A loader sends a *plan*,
+which gives each box's size, position and weight, and the load that it can bear. The service checks that
+each box has enough support, doesn't reach too far past the pallet's edge, isn't crushed, and doesn't
+overlap another. It *seals* a plan that passes, and names the boxes at fault in one that doesn't. A sealed
+plan can't change until a supervisor reopens it. Supervisors also set the limits.
 
-**Tipping isn't checked,** at any support limit. A box that has enough support passes even if its centre
-is over thin air, and so does a leaning column of such boxes.
-
-Real cartons differ a little in height, so supervisors can set a **height tolerance** of up to 50 mm. A box
-then also rests on those that are no more than that below its base. They support it and share its weight,
-so a short, weak box may be crushed where it used to carry nothing. The tolerance starts at 0.
-
-A plan can carry its **customer's limits** for support and overhang. It's then judged by the stricter of
-each and the warehouse's. A customer's limit never loosens the warehouse's, since any loader can enter one.
+A sealed pallet can still be unsafe, so read [what a seal doesn't promise](#what-a-seal-doesnt-promise).
 
 ## Running it
+These commands build the service, and start it with a loader named Lee and a supervisor named Sue:
+
     stet build
     export LOADER_TOKENS=lee:[REDACTED]
     export SUPERVISOR_TOKENS=sue:[REDACTED]
@@ -27,7 +23,8 @@ The data only grows, since every revision and every refusal is kept for good. Da
 build opens as it is, but take a backup first, since that build may not open it afterward.
 
 ## Trying it
-Here a box of 12 kg sits on one that can bear 10 kg:
+Run these in a second terminal, with bash, curl and jq. Sue sets the limits, and Lee tries to seal a plan
+in which a box of 12 kg sits on one that can bear 10 kg:
 
     lee='Authorization: Bearer [REDACTED]'
     sue='Authorization: Bearer [REDACTED]'
@@ -56,6 +53,23 @@ With lighter tins it's sealed, and stays so until Sue reopens it:
     curl $plan/reopen -H "$sue" --json '{"reason": "a box is torn"}'
     curl $plan/history -H "$lee"
 
+## What a seal doesn't promise
+A seal says that each box, as it was described, met the limits that were in force at that moment.
+
+- **Tipping isn't checked,** at any support limit. A box that has enough support passes even if its centre
+  is over thin air, and so does a leaning column of such boxes.
+- **Nothing checks a pallet's total weight or height.**
+- **The height tolerance can clear a tall, weak box's crush fault.** The tolerance lets a box count as
+  resting on those that are a little below it. Say that a quarter of a 10 kg box lies on one that can bear
+  3 kg, and the rest is over one that's 3 mm shorter. At a tolerance of 0 the tall box gets all 10 kg, and
+  is at fault. At 3 mm it gets 2.5 kg and passes, though it really bears everything until it gives way.
+- **The tolerance can show full support for a box that rests on a thin edge.** Say that 10 mm of a 400 mm
+  box lies on one box, and the rest is over one that's 50 mm shorter. At a tolerance of 49 mm its support
+  is 2%. At 50 mm it's 100%, which meets any limit, and only its `gap_mm` of 50 gives that away.
+- **The loader's figures are taken on trust.** A seal is only as good as the sizes, weights, ratings and
+  customer limits in its revision. A loader can drop a customer's limits on purpose by revising the plan.
+- **A sealed plan may fail under today's limits.** Changing the limits doesn't reopen or flag it.
+
 ## The API
 | Request | What it does |
 |-|-|
@@ -74,6 +88,26 @@ With lighter tins it's sealed, and stays so until Sue reopens it:
 
 - Lengths are whole millimetres and weights whole grams. Layers go from the bottom up. `x_mm` and `y_mm`
   place a box's corner from the pallet's, along its length and width, and may be negative.
+- Add `?revision=N` to a plan's `PUT`, seal or reopening to be sure of acting on the revision that you saw.
+  Any other name in their query gets a 400, and so does a seal's body unless it's empty or `{}`.
+- An error is `{"error": CODE, "message": …}`. A 409's code is usually `sealed`, `not_sealed`,
+  `stale_revision`, `customer_limits_missing` or `key_reused`, and a 400 names the bad `field`.
+- A list is `{"items": […], "next": …}`. Pass `next` as `?from=` until it's null. `?limit=` is up to 200.
+- A write that's repeated within a day with the same `Idempotency-Key` header is done only once, and gets
+  its first reply. But a seal or a reopening gets that only while the plan has the revision, status and seal
+  that it had then, and for a 422, is judged by the same limits. Otherwise it gets 409 `key_reused`, and has
+  to be sent under a new key.
+
+## How a plan is judged
+The warehouse has three limits. `min_support_percent` is how much of a box's base has to rest on something,
+and `max_overhang_mm` is how far a box may reach past the pallet's edge. `height_tolerance_mm` allows for
+real cartons, which differ a little in height. It starts at 0, and can be up to 50. A box also rests on
+those that are no more than that below its base. They support it and share its weight, so a short, weak
+box may be crushed where it would otherwise carry nothing.
+
+A plan can carry its customer's limits for support and overhang. It's then judged by the stricter of
+each and the warehouse's. A customer's limit never loosens the warehouse's, since any loader can enter one.
+
 - A stack may have `customer_limits` beside its `reference`, such as `{"max_overhang_mm": 5}`. It takes
   `min_support_percent` (1 to 100), `max_overhang_mm` (0 to 10,000), both or neither, and is shown with its
   revision as it was given. One that's sent replaces the old one whole, so `{}` drops the limits. While
@@ -90,86 +124,45 @@ With lighter tins it's sealed, and stays so until Sue reopens it:
 - `load_g` is a box's true load, which is what dividing by contact area gives with no rounding, rounded
   up to a gram. It exceeds `max_load_g` just when there's a `crush` fault. **An excess of less than a
   milligram may be let pass,** and left out of `load_g`. A milligram or more never is.
-- Add `?revision=N` to a plan's `PUT`, seal or reopening to be sure of acting on the revision that you saw.
-  Any other name in their query gets a 400, and so does a seal's body unless it's empty or `{}`.
-- An error is `{"error": CODE, "message": …}`. A 409's code is usually `sealed`, `not_sealed`,
-  `stale_revision`, `customer_limits_missing` or `key_reused`, and a 400 names the bad `field`.
-- A list is `{"items": […], "next": …}`. Pass `next` as `?from=` until it's null. `?limit=` is up to 200.
-- A write that's repeated within a day with the same `Idempotency-Key` header is done only once, and gets
-  its first reply. But a seal or a reopening gets that only while the plan has the revision, status and seal
-  that it had then, and for a 422, is judged by the same limits. Otherwise it gets 409 `key_reused`, and has
-  to be sent under a new key.
 
 ## What's proved, and what's tested
-**Proved of the check,** for every stack that can be stored, at every tolerance:
-- It always finishes, and no figure overflows.
-- Every box is checked, at the height where it would come to rest on the earlier layers.
-- A box gets a `support`, `overhang` or `overlap` fault if it breaks that rule, and never otherwise.
-- A box that can bear its true load never gets a `crush` fault. One that's over by a milligram or more
-  always does.
-- A stack passes if no box has a fault, and never otherwise.
-- Each box's figures are right, as "The API" defines them, and `overlaps` names the first box of its layer
-  that it overlaps. The figures agree with the faults, so a fault is never shown beside a figure that's
-  within its limit, or the other way round.
-- Support counts each square millimetre of a base once, even where boxes overlap. It's never over 100%.
-- Each box divides its weight and its load among the boxes that it touches, by contact area, to within a
-  picogram a share. None is lost or counted twice. Where those boxes overlap, each one's whole contact counts.
-- No weight is passed across a gap that's wider than the tolerance. At a tolerance of 0, a box touches only
-  the boxes of earlier layers that are level with its base, and touches them wherever they're under it.
-- A plan's support and overhang limits are each the stricter of its customer's and the warehouse's. Where
-  the customer gives none, it's the warehouse's. The tolerance is always the warehouse's.
+**The check is proved right,** for every stack that can be stored, at every tolerance:
+- It always finishes, and gives each box just the figures and faults that are defined above, apart from
+  that one milligram. A stack passes just when no box has a fault.
+- Weight is divided by contact area, and none is lost, counted twice or passed across too wide a gap.
+- In a stack that passes, each box rests on the deck or on another box, and no two take up the same space.
+  Above the first layer, a box is held up by just the boxes that it lies on, within the tolerance, and it
+  passes its weight to them.
 
-**Proved of a stack that passes:**
-- Every box rests on the deck or on another box, and no two take up the same space.
-- A box touches every box that's directly under it within the tolerance, and none through another box.
-- Above the first layer, the area that supports a box is the area through which it passes weight down.
-- It meets the warehouse's limits, and any customer limits in that revision. Those of an earlier revision
-  don't count, so a loader can drop them on purpose by revising the plan.
+**The stored data is proved to keep these rules,** whichever route changes it. They're about changes, so
+they say nothing of records that were saved before a rule was added.
+- A plan is sealed only if it passes under both the warehouse's limits at that moment and its own
+  revision's customer limits. It then doesn't change until it's reopened.
+- Only a caller with a supervisor's rights reopens a plan or sets the warehouse's limits.
+- A revision can't drop a customer's limits by leaving out `customer_limits`.
+- Each change is recorded, with who made it, when, and what really happened. A recorded refusal has every
+  box at fault and no other. No record or revision is ever changed or removed.
 
-**Proved of the stored data,** whichever route changes it, including any that's added later:
-- A plan is sealed only if its stack passes under its limits, and the seal records those. They come from
-  the warehouse's limits at that moment and from the plan's own revision, so no other plan affects them.
-- A revision that gives a customer limit is never followed by one that leaves out `customer_limits`.
-- A sealed plan doesn't change until it's reopened.
-- Only a caller with a supervisor's rights reopens a plan or sets the warehouse's limits. That a loader's
-  token doesn't give those rights is only tested.
-- Each change to a plan or the limits is recorded, with who made it, when, and what really happened.
-  A seal has the same person, time and limits as its entry in the history.
-- No record or revision is ever changed or removed.
-- A refusal is recorded only for a stack that fails under its plan's limits. It has those limits, and every
-  box at fault and no other, with the check's figures.
+**Each action is proved to do its job,** once its request has been read and let in:
+- Sealing an open plan seals it if it passes. Otherwise it records a refusal, and the reply is a 422 with
+  what was recorded. A check gives the same figures and verdict.
+- Revising an open plan saves the new stack, and reopening a sealed one opens it, unless a rule here forbids it.
+- A change that names a revision is turned away unless that's the current one.
 
-All but the last are also checked before each change is saved. They're about changes, so they say
-nothing of records that were saved before a rule was added.
+**These are only tested:**
+- Each route reads its request as it was sent, refuses a bad one, and runs the right action.
+- A token gives its owner's rights and no more, and a short one stops the server from starting.
+- Setting one of the warehouse's limits keeps the others.
+- Replies other than a refusal have the right JSON, and pages are in order and leave nothing out.
+- A repeat is done only once, and a seal or a reopening gets its first reply just while that's still true.
+- Nothing that was acknowledged is lost in a race, a crash or a disk fault, and older builds' data opens
+  and reads the same.
+- The largest plans fit the server's limits. The slowest in the tests is checked in about 0.1 s at a
+  tolerance of 0, and in a few seconds at 50 mm, where a contrived plan has taken over 5 s. Other writes
+  wait while a seal is checked.
 
-**Proved of each action,** once its request has been read and let in:
-- Sealing an open plan seals it if it passes, and otherwise records a refusal. The reply to a refusal
-  is a 422, with the plan's revision, and the limits and the boxes that were recorded.
-- Revising an open plan saves the new stack, unless the plan has a customer limit and the stack leaves out
-  `customer_limits`. Reopening a sealed plan opens it and records the reason.
-- Each of those three is turned away if it names a revision that isn't the current one. So one that
-  names a revision never acts on another.
-- A check goes by the same revision and limits as a seal would, and has the same figures and verdict.
-- Each entry of a plan's history is one of that plan's own records, with a refusal's boxes and figures.
-- A signed-in caller's name and role come from the same list of tokens.
+The proofs trust the library's store, sign-in and HTTP. Only the check is proved never to fail, and any
+request can still be stopped by a busy server, a full disk, a limit on time or memory, or damaged data.
 
-**Where the proofs stop.** They trust the library's store, sign-in and HTTP. Only the check is proved
-never to fail. Any request can still be stopped by a busy server, a full disk, a limit on time or memory,
-or damaged data. And a seal is only as good as the sizes, weights and ratings that the loader entered.
-
-**Only tested:**
-- That each route runs the right action on what the request said. So it's only tested that the boxes, the
-  customer limits and the warehouse's limits that are stored are the ones that were sent, and that
-  `?revision=` is read as it was sent.
-- That bad customer limits, repeated ids, unknown names in a change's query and a seal's bad body get a 400.
-- That a request which leaves out one of the warehouse's limits keeps it.
-- That a repeated seal or reopening gets its first reply just while that's still true.
-- That tokens are read from the right settings, a good one is let in, and a short one stops the start.
-- What the replies show, beyond what's listed above, and the JSON of any reply but a refusal. That includes
-  how customer limits are shown, and that a history's pages are in order and leave nothing out.
-- That nothing acknowledged is lost in a race, a crash or a disk fault, and a repeat is done only once.
-- That older builds' data opens and reads the same.
-- That the largest and heaviest plans fit the server's limits. At a tolerance of 0, one with no overlap is
-  checked in about 20 ms, and the slowest that's tested with overlaps in about 100 ms. At 50 mm those times
-  are about 250 ms and 1.5 s, though a review made a plan that took over 5 s on a slower machine. Other
-  writes wait while a seal is checked.
+To run the proofs and the tests, use `stet prove --thorough` and `stet test --thorough --scripts`. NOTES.md
+has the remaining rules, and AGENTS.md says how to work on the code.
