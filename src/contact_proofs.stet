@@ -124,6 +124,7 @@ proof fn first_contacts_add_up(upper: Placed, earlier: [Placed], count: Int, tol
   claim if have_separate_tops(earlier) { held == total }
 
   if count == 0 {
+    // With no boxes, no square is held.
     squares_bounds(upper.box, (x, y) => is_held_by(upper, earlier, count, tolerance, x, y))
   } else {
     first_contacts_add_up(upper, earlier, count - 1, tolerance)
